@@ -1,0 +1,19 @@
+# Notes
+
+## Open questions about the spec
+- **Which check fields can a bus have?** The spec leaves it to the bus specification. Here it's any
+  CRC of 1 to 32 bits, over the address, the length and the payload. It leaves out the sync word,
+  or a sync word with an allowed error could never begin a frame.
+- **Which of two overlapping frames is reported, if both verify?** The one that starts first. The
+  other is listed as a false sync, with that reason. So a frame that lost its last bit can borrow
+  an equal bit from the next sync word, and displace that intact frame.
+- **Is a bit that was dropped from a sync word one bit error?** No. Errors are bits that differ
+  from the sync word in place, so a dropped bit counts for every bit that it puts out of step.
+
+## Rules that must always hold
+1. Every frame that I'm shown begins at a sync match within the errors that I allowed.
+2. Every frame that I'm shown has a check field that verifies, and says what the capture says.
+3. Frames never overlap, and frames plus gaps cover every bit of my capture exactly once.
+4. No sync match goes missing: it's a frame, or a false sync with a true reason. So damage to one
+   frame doesn't hide the intact frames after it.
+5. The fast scan finds the same sync positions as a bit-by-bit scan.
