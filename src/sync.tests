@@ -1,0 +1,28 @@
+import ./capture { from_text }
+
+const word: u32 = 0x1acf_fc1d
+
+fn digits(bits: u32) -> Text { u64(bits).to_radix(2, 32) }
+
+fn scan_text(text: Str, sync_word: u32, max_errors: Errors) -> List<Match> {
+  scan_bit_by_bit(from_text(text), sync_word, max_errors)
+}
+
+test "a sync word is found at any offset, with the header that follows it" {
+  start = each(0..140)
+  text = "0".repeat(start) + digits(word) + digits(0xdead_beef) + digits(0x0123_4567) + "111"
+  expect scan_text(text, word, 0) == [Match { start, errors: 0, header: 0xdead_beef_0123_4567 }]
+}
+
+test "a match may have as many errors as are allowed, and no more" {
+  text = "101" + digits(word ^ 0x8001_0001)
+  expect scan_text(text, word, 2) == []
+  expect scan_text(text, word, 3) == [Match { start: 3, errors: 3, header: 0 }]
+}
+
+// The window reads zeros past the end, which would complete this sync word.
+test "a sync word has to lie wholly in the capture" {
+  size = each(0..50)
+  starts = scan_text("0".repeat(size), 0, 0).map(found => found.start)
+  expect starts == List.filled_by(max(size - 31, 0), start => start)
+}
