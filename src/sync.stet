@@ -34,3 +34,74 @@ pub fn scan_bit_by_bit(capture: Capture, sync_word: u32, max_errors: Errors) -> 
 
   matches
 }
+
+// The same scan, a byte at a time. It only looks at single offsets where one of the eight matches.
+pub fn scan(capture: Capture, sync_word: u32, max_errors: Errors) -> List<Match> {
+  tested claim same as scan_bit_by_bit
+
+  table = error_table(sync_word)
+  start_count = capture.size - sync_bits + 1
+  var matches = List<Match>(), window = capture.window(0), first: Size = 0
+  while first < start_count {
+    if any_of_eight_matches(table, window, max_errors) {
+      for start in first..min(first + 8, start_count) {
+        shifted = window.shl(start - first)
+        errors = errors_in(shifted, sync_word)
+        if errors <= max_errors {
+          matches.push(Match { start, errors, header: header_in(shifted) })
+        }
+      }
+    }
+
+    window = window.shl(8).bit_or(U128 { low: capture.byte(first / 8 + 16) })
+    first += 8
+  }
+
+  matches
+}
+
+// Sync words at eight neighboring offsets all lie in the window's first five bytes.
+type Place = Int where 0 <= it < 5
+type Offset = Int where 0 <= it < 8
+
+// For each place, and each byte that could be there, the errors that it causes at all eight
+// offsets. Each offset has one byte of the u64, called its lane, with offset 0 in the lowest.
+type ErrorTable = [[u64; 256]; 5]
+
+const each_lane: u64 = 0x0101_0101_0101_0101
+const lane_tops: u64 = 0x8080_8080_8080_8080
+
+fn error_table(sync_word: u32) -> ErrorTable {
+  var table = [[u64(0); 256]; 5]
+  for place in 0..5 {
+    for byte in 0..256 { table[place][byte] = error_lanes(sync_word, place, u8(byte)) }
+  }
+
+  table
+}
+
+fn error_lanes(sync_word: u32, place: Place, byte: u8) -> u64 {
+  var lanes = u64(0)
+  for offset in 0..8 {
+    lanes |= u64(errors_in_byte(sync_word, offset, place, byte)) << (8 * offset)
+  }
+
+  lanes
+}
+
+// Counts a byte's wrong bits, among those that a sync word at this offset covers.
+fn errors_in_byte(sync_word: u32, offset: Offset, place: Place, byte: u8) -> Int {
+  expected = byte_at(u64(sync_word) << (32 - offset), place)
+  covered = byte_at(u64(0xffff_ffff) << (32 - offset), place)
+  ((byte ^ expected) & covered).count_ones()
+}
+
+inline fn byte_at(bits: u64, place: Place) -> u8 { u8.wrap(bits >> (56 - 8 * place)) }
+
+// Each lane starts at 127 - max_errors, so its top bit is set by one error too many. It reaches 159
+// at most, and so never carries into the next.
+inline fn any_of_eight_matches(table: ErrorTable, window: U128, max_errors: Errors) -> Bool {
+  var lanes = u64(127 - max_errors) * each_lane
+  for place in 0..5 { lanes = lanes +% table[place][byte_at(window.high, place)] }
+  lanes & lane_tops != lane_tops
+}
