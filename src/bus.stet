@@ -1,0 +1,102 @@
+// A bus specification, and the file that gives one in lines of `key = value`.
+import ./capture { Width }
+import ./check { Checker, Crc }
+
+pub data Bus {
+  sync_word: u32,
+  address_bits: Width,
+  length_bits: Width,
+  max_length: u32,  // The most bytes that a payload may have.
+  checker: Checker,
+}
+
+pub type Key =
+  | sync
+  | address_bits
+  | length_bits
+  | max_length
+  | check_bits
+  | check_polynomial
+  | check_initial
+  | check_final_xor
+
+pub type Invalid =
+  | not_a_setting(line: Int)
+  | unknown_key(line: Int)
+  | repeated(line: Int, key: Key)
+  | bad_value(line: Int, key: Key, low: u32, high: u32)
+  | missing(key: Key)
+
+Invalid is Shown {
+  fn text(self) -> Text {
+    match self {
+      :not_a_setting(line) => "line {line}: expected key = value"
+      :unknown_key(line) =>
+        "line {line}: the key must be one of {Key.all.map(key => key.name).join(", ")}"
+      :repeated(line, key) => "line {line}: {key.name} is given twice"
+      :bad_value(line, key, low, high) =>
+        "line {line}: {key.name} must be a number from {low} to {high}"
+      :missing(key) => "{key.name} is missing"
+    }
+  }
+}
+
+pub fn parse(text: [u8]) -> Bus {
+  settings = read_settings(text)
+  sync_word = settings.required(:sync, 0, u32.max_value())
+  address_bits = settings.width(:address_bits)
+  length_bits = settings.width(:length_bits)
+  longest = largest(length_bits)
+  max_length = settings.optional(:max_length, 0, longest) else longest
+
+  // A polynomial of 0 would give the same check field for any frame.
+  width = settings.width(:check_bits)
+  crc = Crc {
+    width,
+    polynomial: settings.required(:check_polynomial, 1, largest(width)),
+    initial: settings.optional(:check_initial, 0, largest(width)) else 0,
+    final_xor: settings.optional(:check_final_xor, 0, largest(width)) else 0,
+  }
+
+  Bus { sync_word, address_bits, length_bits, max_length, checker: Checker(crc) }
+}
+
+fn largest(width: Width) -> u32 { u32.max_value() >> (32 - width) }
+
+// The value is none if it isn't a number that fits in 32 bits.
+type Setting { line: Int, value: u32? }
+type Settings { by_key: Map<Key, Setting> }
+
+fn read_settings(text: [u8]) -> Settings {
+  var by_key = Map<Key, Setting>(), line = 0
+  for whole_line in text.split('\n') {
+    line += 1
+    (content, _) = whole_line.cut('#')
+    if content.trim().is_empty() { continue }
+
+    (name, some(value)) = content.cut('=') else fail Invalid.not_a_setting(line)
+    key = Key.from_name(name.trim().utf8_lossy()) else fail Invalid.unknown_key(line)
+    if by_key.has(key) { fail Invalid.repeated(line, key) }
+    by_key[key] = Setting { line, value: parse_number(value.trim()) }
+  }
+
+  Settings { by_key }
+}
+
+fn parse_number(text: [u8]) -> u32? {
+  if text.strip_prefix("0x") is some(digits) { return u32.of(try digits.parse_digits(16)) }
+  if text.strip_prefix("0b") is some(digits) { return u32.of(try digits.parse_digits(2)) }
+  u32.of(try text.parse_digits(10))
+}
+
+fn Settings.optional(self, key: Key, low: u32, high: u32) -> u32? {
+  setting = try @by_key.get(key)
+  if setting.value is some(value) and low <= value <= high { return value }
+  fail Invalid.bad_value(setting.line, key, low, high)
+}
+
+fn Settings.required(self, key: Key, low: u32, high: u32) -> u32 {
+  @optional(key, low, high) else fail Invalid.missing(key)
+}
+
+fn Settings.width(self, key: Key) -> Width { @required(key, 1, 32) }
