@@ -1,0 +1,73 @@
+// Writes a timeline for a person to read: a line for each frame, gap and false sync, and totals.
+import codec
+import ./bus { Bus }
+import ./capture { Capture, Width }
+import ./frame { Frame }
+import ./timeline { Reason, Timeline }
+
+// Each false sync comes after the frame or the gap that it starts in.
+pub fn write<E>(timeline: Timeline, capture: Capture, bus: Bus, add: fn([u8]) fails E) {
+  width = max("{capture.size}".size, "offset".size)
+  add(row(width, "offset", "bits", "what"))
+
+  var listed: Size = 0
+  for span in timeline.spans {
+    what = match span {
+      :frame(found) => "frame       {describe_frame(found, capture, bus)}"
+      :gap(_, _) => "gap"
+    }
+
+    add(row(width, "{span.start()}", "{span.end() - span.start()}", what))
+    while timeline.false_syncs.get(listed) is some(rejected) and rejected.start < span.end() {
+      why = describe_reason(rejected.reason, bus)
+      add(row(width, "{rejected.start}", "-", "false sync  sync errors {rejected.errors}, {why}"))
+      listed += 1
+    }
+  }
+
+  add(totals(timeline, capture))
+}
+
+fn row(width: Size, offset: Str, bits: Str, what: Str) -> Text {
+  "{offset.pad_start(width)}  {bits.pad_start(width)}  {what}\n"
+}
+
+fn describe_frame(found: Frame, capture: Capture, bus: Bus) -> Text {
+  address = hex(found.address, bus.address_bits)
+  header = "sync errors {found.sync_errors}, address {address}, length {found.length}"
+  if found.length == 0 { return header }
+  "{header}, payload {codec.hex(found.payload(capture, bus))}"
+}
+
+fn describe_reason(reason: Reason, bus: Bus) -> Text {
+  check_bits = bus.checker.crc.width
+  match reason {
+    :faulty(:header_cut_short) => "header runs past the end of the capture"
+    :faulty(:too_long(length)) => "length {length} is over the bus's limit of {bus.max_length}"
+    :faulty(:body_cut_short(length)) => "length {length} runs past the end of the capture"
+    :faulty(:bad_check(recorded, computed)) =>
+      "check field is {hex(recorded, check_bits)} but should be {hex(computed, check_bits)}"
+    :overlaps => "verifies but overlaps the frame above"
+  }
+}
+
+fn hex(value: u32, width: Width) -> Text { "0x{u64(value).hex(width.ceil_div(4))}" }
+
+fn totals(timeline: Timeline, capture: Capture) -> Text {
+  var frame_count = 0, gap_count = 0, gap_bits = 0
+  for span in timeline.spans {
+    match span {
+      :frame(_) => frame_count += 1
+      :gap(start, end) => {
+        gap_count += 1
+        gap_bits += end - start
+      }
+    }
+  }
+
+  frames = frame_count.with_noun("frame", "frames")
+  gaps = gap_count.with_noun("gap", "gaps")
+  false_syncs = timeline.false_syncs.size.with_noun("false sync", "false syncs")
+  unexplained = "{gap_bits.with_commas()} of {capture.size.with_commas()}"
+  "{frames}, {gaps}, {false_syncs}; unexplained bits: {unexplained}\n"
+}
