@@ -4,6 +4,9 @@ import u128 { U128 }
 // How many bits a field has.
 pub type Width = Int where 1 <= it <= 32
 
+// A bit's offset, which may be past the end of the capture.
+pub type Position = Int where 0 <= it <= 1 << 60
+
 // The first bit is the highest bit of the first byte. `size` counts bits.
 pub type Capture { pub readonly bytes: List<u8>, pub readonly size: Size }
   where bytes.size == (size + 7) / 8
@@ -50,8 +53,8 @@ pub inline fn Capture.bit(self, at: Int) -> u8 {
 }
 
 // Returns the 32 bits that start at any bit offset, with the first as the highest.
-pub inline fn Capture.word(self, at: Int) -> u32 {
-  require at >= 0
+pub inline fn Capture.word(self, at: Position) -> u32 {
+  claim every k in 0..32 { (result >> (31 - k)) & 1 == @bit(at + k) }
 
   index = at / 8
   five_bytes = u64(@byte(index)) << 32
@@ -64,8 +67,9 @@ pub inline fn Capture.word(self, at: Int) -> u32 {
 }
 
 // Returns the number that `width` bits make, with the first as the highest.
-pub inline fn Capture.field(self, at: Int, width: Width) -> u32 {
-  require at >= 0
+pub inline fn Capture.field(self, at: Position, width: Width) -> u32 {
+  claim u64(result) >> width == 0
+  claim every k in 0..width { (result >> (width - 1 - k)) & 1 == @bit(at + k) }
 
   @word(at) >> (32 - width)
 }
@@ -76,4 +80,41 @@ pub fn Capture.window(self, at: Size) -> U128 {
     high: u64(@word(at)) << 32 | u64(@word(at + 32)),
     low: u64(@word(at + 64)) << 32 | u64(@word(at + 96)),
   }
+}
+
+// The 32 bits that start `offset` bits into a pair of words.
+pub spec fn across(first: u32, second: u32, offset: Int) -> u32 {
+  require 0 <= offset <= 32
+
+  u32.wrap((u64(first) << 32 | u64(second)) >> (32 - offset))
+}
+
+// A word at any offset is made of the two words that it lies across.
+pub proof fn word_across(capture: Capture, at: Int, offset: Int) {
+  require 0 <= at <= 1 << 59, 0 <= offset <= 32
+  claim capture.word(at + offset) == across(capture.word(at), capture.word(at + 32), offset)
+
+  (first, second) = (capture.word(at), capture.word(at + 32))
+  prove every k in 0..32 {
+    (across(first, second, offset) >> (31 - k)) & 1 == capture.bit(at + offset + k)
+  } by {
+    bit_across(first, second, offset, k)
+  }
+
+  same_bits(capture.word(at + offset), across(first, second, offset))
+}
+
+proof fn bit_across(first: u32, second: u32, offset: Int, k: Int) {
+  require 0 <= offset <= 32, 0 <= k < 32
+  claim (across(first, second, offset) >> (31 - k)) & 1
+    == if offset + k < 32 {
+      (first >> (31 - (offset + k))) & 1
+    } else {
+      (second >> (31 - (offset + k - 32))) & 1
+    }
+}
+
+proof fn same_bits(a: u32, b: u32) {
+  require every k in 0..32 { (a >> (31 - k)) & 1 == (b >> (31 - k)) & 1 }
+  claim a == b
 }

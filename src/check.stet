@@ -50,12 +50,23 @@ fn table_entry(top: u8, polynomial: u32) -> u32 {
 // Takes the capture's whole bytes through the table, and the bits on either side one at a time.
 pub fn Checker.compute(self, capture: Capture, start: Size, end: Size) -> u32 {
   require start <= end <= capture.size
-  tested claim result == @crc.bit_by_bit(capture, start, end)
+  claim result == @crc.bit_by_bit(capture, start, end)
 
   polynomial = @crc.at_top(@crc.polynomial)
   var register = @crc.at_top(@crc.initial), at = start
   while at < end {
+    invariant start <= at <= end
+    invariant register == Crc.bit_by_bit.given(@crc, capture, start, end).after(at - start).register
+
     if at % 8 == 0 and at + 8 <= end {
+      spec byte = capture.bytes[at / 8]
+      prove every k in 0..8 { capture.bit(at + k) == (byte >> (7 - k)) & 1 }
+      prove every k in 0..9 {
+        Crc.bit_by_bit.given(@crc, capture, start, end).after(at - start + k).register
+          == shifted_in(register, byte, k, polynomial)
+      }
+
+      proof table_takes_a_byte(register, byte, polynomial)
       register = (register <<% 8) ^ @table[u8(register >> 24) ^ capture.bytes[at / 8]]
       at += 8
     } else {
@@ -65,4 +76,17 @@ pub fn Checker.compute(self, capture: Capture, start: Size, end: Size) -> u32 {
   }
 
   @crc.finish(register)
+}
+
+// The register after the first `count` bits of a byte.
+spec fn shifted_in(register: u32, byte: u8, count: Int, polynomial: u32) -> u32 {
+  require 0 <= count <= 8
+
+  if count == 0 { return register }
+  shift_in(shifted_in(register, byte, count - 1, polynomial), (byte >> (8 - count)) & 1, polynomial)
+}
+
+proof fn table_takes_a_byte(register: u32, byte: u8, polynomial: u32) {
+  claim shifted_in(register, byte, 8, polynomial)
+    == (register <<% 8) ^ table_entry(u8(register >> 24) ^ byte, polynomial)
 }
