@@ -1,6 +1,6 @@
 // Decodes what follows a sync match, and decides whether it's a frame.
 import ./bus { Bus }
-import ./capture { Capture, Width }
+import ./capture { Capture, Width, word_across }
 import ./sync { Errors, Match, sync_bits }
 
 // A frame has the capture's bits from `start` up to `end`.
@@ -21,11 +21,76 @@ pub type Fault =
 
 pub type Verdict = verified(Frame) | faulty(Fault)
 
+// The bus's rules for a frame at `start`, in terms of the capture alone.
+pub spec fn payload_start_at(bus: Bus, start: Size) -> Int {
+  start + sync_bits + bus.address_bits + bus.length_bits
+}
+
+pub spec fn length_at(capture: Capture, bus: Bus, start: Size) -> Int {
+  capture.field(start + sync_bits + bus.address_bits, bus.length_bits)
+}
+
+pub spec fn end_at(capture: Capture, bus: Bus, start: Size) -> Int {
+  payload_start_at(bus, start) + 8 * length_at(capture, bus, start) + bus.checker.crc.width
+}
+
+// The frame is whole, and has these values for its check field and for its CRC.
+pub spec fn has_checks(
+  capture: Capture,
+  bus: Bus,
+  start: Size,
+  recorded: u32,
+  computed: u32,
+) -> Bool {
+  end = end_at(capture, bus, start)
+  check_start = end - bus.checker.crc.width
+  end <= capture.size
+    and recorded == capture.field(check_start, bus.checker.crc.width)
+    and computed == bus.checker.crc.bit_by_bit(capture, start + sync_bits, check_start)
+}
+
+pub spec fn verifies(capture: Capture, bus: Bus, start: Size) -> Bool {
+  width = bus.checker.crc.width
+  recorded = capture.field(end_at(capture, bus, start) - width, width)
+  length_at(capture, bus, start) <= bus.max_length
+    and has_checks(capture, bus, start, recorded, recorded)
+}
+
+pub spec fn Frame.is_read_from(self, capture: Capture, bus: Bus) -> Bool {
+  @end == end_at(capture, bus, @start)
+    and @sync_errors == sync.errors_at(capture, bus.sync_word, @start)
+    and @address == capture.field(@start + sync_bits, bus.address_bits)
+    and @length == length_at(capture, bus, @start)
+}
+
+pub spec fn Fault.is_true_at(self, capture: Capture, bus: Bus, start: Size) -> Bool {
+  match self {
+    :header_cut_short => payload_start_at(bus, start) > capture.size
+    :too_long(length) => payload_start_at(bus, start) <= capture.size
+      and length == length_at(capture, bus, start)
+      and length > bus.max_length
+    :body_cut_short(length) =>
+      length == length_at(capture, bus, start) and end_at(capture, bus, start) > capture.size
+    :bad_check(recorded, computed) =>
+      recorded != computed and has_checks(capture, bus, start, recorded, computed)
+  }
+}
+
 pub fn decode(capture: Capture, bus: Bus, found: Match) -> Verdict {
+  proved require found.start <= capture.size and found.is_read_from(capture, bus.sync_word)
+  claim (result is :verified(_)) == verifies(capture, bus, found.start)
+  claim if result is :verified(frame) {
+    frame.start == found.start and frame.is_read_from(capture, bus)
+  }
+
+  claim if result is :faulty(fault) { fault.is_true_at(capture, bus, found.start) }
+
   header_start = found.start + sync_bits
   payload_start = header_start + bus.address_bits + bus.length_bits
   if payload_start > capture.size { return :faulty(:header_cut_short) }
 
+  proof word_across(capture, header_start, 0)
+  proof word_across(capture, header_start, bus.address_bits)
   address = header_field(found.header, 0, bus.address_bits)
   length = header_field(found.header, bus.address_bits, bus.length_bits)
   if length > bus.max_length { return :faulty(:too_long(length)) }
@@ -48,6 +113,11 @@ inline fn header_field(header: u64, offset: Int, width: Width) -> u32 {
 }
 
 pub fn Frame.payload(self, capture: Capture, bus: Bus) -> List<u8> {
+  claim result.size == @length
+  claim every index, byte in result {
+    byte == capture.field(payload_start_at(bus, @start) + 8 * index, 8)
+  }
+
   payload_start = @start + sync_bits + bus.address_bits + bus.length_bits
   List.filled_by(@length, index => u8(capture.field(payload_start + 8 * index, 8)))
 }

@@ -85,6 +85,9 @@ pub fn scan_bit_by_bit(capture: Capture, sync_word: u32, max_errors: Errors) -> 
 pub fn scan(capture: Capture, sync_word: u32, max_errors: Errors) -> List<Match> {
   claim same as scan_bit_by_bit
 
+  // Callers need this too, since `same as` leaves out a call whose list would grow too large.
+  claim are_matches_before(result, capture, sync_word, max_errors, capture.size)
+
   table = error_table(sync_word)
   start_count = capture.size - sync_bits + 1
   prove every start in 0..start_count + 1 {
@@ -96,6 +99,7 @@ pub fn scan(capture: Capture, sync_word: u32, max_errors: Errors) -> List<Match>
   var matches = List<Match>(), window = capture.window(0), first: Size = 0
   while first < start_count {
     invariant first % 8 == 0 and window == capture.window(first)
+    invariant are_matches_before(matches, capture, sync_word, max_errors, first)
     invariant matches == scan_bit_by_bit.after(min(first, max(start_count, 0))).matches
 
     spec end = min(first + 8, start_count)
@@ -108,8 +112,10 @@ pub fn scan(capture: Capture, sync_word: u32, max_errors: Errors) -> List<Match>
 
     if any_of_eight_matches(table, window, max_errors) {
       for start in first..min(first + 8, start_count) {
+        invariant are_matches_before(matches, capture, sync_word, max_errors, start)
         invariant matches == scan_bit_by_bit.after(start).matches
 
+        proof window_has_the_match(capture, sync_word, start)
         shifted = window.shl(start - first)
         errors = errors_in(shifted, sync_word)
         if errors <= max_errors {
@@ -117,6 +123,10 @@ pub fn scan(capture: Capture, sync_word: u32, max_errors: Errors) -> List<Match>
         }
       }
     } else {
+      prove every start in first..end { errors_at(capture, sync_word, start) > max_errors } by {
+        window_has_the_match(capture, sync_word, start)
+      }
+
       prove every start in first..end + 1 { scan_bit_by_bit.after(start).matches == matches }
     }
 

@@ -1,8 +1,8 @@
 // Divides a whole capture into frames and gaps, and keeps the sync matches that it rejected.
 import ./bus { Bus }
 import ./capture { Capture }
-import ./frame { Fault, Frame }
-import ./sync { Errors }
+import ./frame { Fault, Frame, verifies }
+import ./sync { Errors, errors_at, is_match }
 
 pub type Span = frame(Frame) | gap(start: Size, end: Size)
 
@@ -27,9 +27,109 @@ pub data FalseSync { start: Size, errors: Errors, reason: Reason }
 // Both lists are in order of offset.
 pub data Timeline { spans: List<Span>, false_syncs: List<FalseSync> }
 
+pub spec fn Span.covers(self, bit: Int) -> Bool { @start() <= bit < @end() }
+
+// The spans run from 0 to `end`, each starting where the one before it ended, and none is empty.
+pub spec fn tile(spans: [Span], end: Int) -> Bool {
+  (if spans.is_empty() {
+    end == 0
+  } else {
+    spans[0].start() == 0 and spans[spans.size - 1].end() == end
+  })
+    and (every span in spans { span.start() < span.end() <= end })
+    and every i in 1..spans.size { spans[i - 1].end() == spans[i].start() }
+}
+
+pub spec fn gaps_are_whole(spans: [Span]) -> Bool {
+  every i in 1..spans.size { spans[i - 1] is :frame(_) or spans[i] is :frame(_) }
+}
+
+pub spec fn frames_are_real(spans: [Span], capture: Capture, bus: Bus, max_errors: Errors) -> Bool {
+  every span in spans {
+    if span is :frame(found) {
+      is_match(capture, bus.sync_word, max_errors, found.start)
+        and verifies(capture, bus, found.start)
+        and found.is_read_from(capture, bus)
+    }
+  }
+}
+
+pub spec fn has_frame_at(spans: [Span], start: Int) -> Bool {
+  any span in spans { span is :frame(found) and found.start == start }
+}
+
+pub spec fn has_frame_around(spans: [Span], bit: Int) -> Bool {
+  any span in spans { span is :frame(found) and found.start < bit < found.end }
+}
+
+pub spec fn FalseSync.is_justified(
+  self,
+  spans: [Span],
+  capture: Capture,
+  bus: Bus,
+  max_errors: Errors,
+) -> Bool {
+  is_match(capture, bus.sync_word, max_errors, @start)
+    and @errors == errors_at(capture, bus.sync_word, @start)
+    and match @reason {
+      :faulty(fault) =>
+        fault.is_true_at(capture, bus, @start) and not verifies(capture, bus, @start)
+      :overlaps => verifies(capture, bus, @start) and has_frame_around(spans, @start)
+    }
+}
+
+pub spec fn in_order(false_syncs: [FalseSync]) -> Bool {
+  every i in 1..false_syncs.size { false_syncs[i - 1].start < false_syncs[i].start }
+}
+
+pub spec fn is_listed(spans: [Span], false_syncs: [FalseSync], start: Int) -> Bool {
+  has_frame_at(spans, start) or any rejected in false_syncs { rejected.start == start }
+}
+
 pub fn resync(capture: Capture, bus: Bus, max_errors: Errors) -> Timeline {
+  claim frames_are_real(result.spans, capture, bus, max_errors)
+  claim tile(result.spans, capture.size) and gaps_are_whole(result.spans)
+  claim every bit in 0..capture.size { result.spans.count(span => span.covers(bit)) == 1 }
+
+  // Every match is accounted for, and none is rejected without a true reason.
+  claim every start in 0..capture.size {
+    if is_match(capture, bus.sync_word, max_errors, start) {
+      is_listed(result.spans, result.false_syncs, start)
+    }
+  }
+
+  claim every rejected in result.false_syncs {
+    rejected.is_justified(result.spans, capture, bus, max_errors)
+  }
+
+  claim in_order(result.false_syncs)
+
+  // The harm: an intact frame is only ever left out for another that it starts inside.
+  claim every start in 0..capture.size {
+    if is_match(capture, bus.sync_word, max_errors, start) and verifies(capture, bus, start) {
+      has_frame_at(result.spans, start) or has_frame_around(result.spans, start)
+    }
+  }
+
+  matches = sync.scan(capture, bus.sync_word, max_errors)
   var spans = List<Span>(), false_syncs = List<FalseSync>(), covered: Size = 0
-  for found in sync.scan(capture, bus.sync_word, max_errors) {
+  for index, found in matches {
+    invariant covered <= capture.size and tile(spans, covered) and gaps_are_whole(spans)
+    invariant frames_are_real(spans, capture, bus, max_errors)
+    invariant spans.is_empty()
+      or index > 0
+        and spans[spans.size - 1] is :frame(last)
+        and last.start <= matches[index - 1].start
+    invariant every i in 0..index { is_listed(spans, false_syncs, matches[i].start) }
+    invariant every rejected in false_syncs {
+      rejected.is_justified(spans, capture, bus, max_errors)
+    }
+
+    invariant in_order(false_syncs)
+    invariant every rejected in false_syncs {
+      index > 0 and rejected.start <= matches[index - 1].start
+    }
+
     (start, errors) = (found.start, found.errors)
     match frame.decode(capture, bus, found) {
       // Its length can't be trusted, so the bits that it lays claim to are still searched.
@@ -45,5 +145,21 @@ pub fn resync(capture: Capture, bus: Bus, max_errors: Errors) -> Timeline {
   }
 
   if covered < capture.size { spans.push(:gap(covered, capture.size)) }
+  prove every bit in 0..capture.size { spans.count(span => span.covers(bit)) == 1 } by {
+    tiles_cover_once(spans, capture.size, bit)
+  }
+
   Timeline { spans, false_syncs }
+}
+
+proof fn tiles_cover_once(spans: [Span], end: Int, bit: Int) {
+  require spans.size > 0, spans[0].start() == 0, spans[spans.size - 1].end() == end
+  require every span in spans { span.start() < span.end() }
+  require every i in 1..spans.size { spans[i - 1].end() == spans[i].start() }
+  claim spans.count(span => span.covers(bit)) == Int(0 <= bit < end)
+  claim end > 0
+
+  if spans.size > 1 {
+    tiles_cover_once(spans[..spans.size - 1], spans[spans.size - 1].start(), bit)
+  }
 }
