@@ -89,7 +89,6 @@ pub fn decode(capture: Capture, bus: Bus, found: Match) -> Verdict {
   payload_start = header_start + bus.address_bits + bus.length_bits
   if payload_start > capture.size { return :faulty(:header_cut_short) }
 
-  proof word_across(capture, header_start, 0)
   proof word_across(capture, header_start, bus.address_bits)
   address = header_field(found.header, 0, bus.address_bits)
   length = header_field(found.header, bus.address_bits, bus.length_bits)

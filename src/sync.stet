@@ -90,6 +90,8 @@ pub fn scan(capture: Capture, sync_word: u32, max_errors: Errors) -> List<Match>
 
   table = error_table(sync_word)
   start_count = capture.size - sync_bits + 1
+
+  // Both scans have the capture's own bits in their windows, and so the same ones.
   prove every start in 0..start_count + 1 {
     scan_bit_by_bit.after(start).window == capture.window(start)
   } by {

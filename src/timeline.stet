@@ -40,6 +40,7 @@ pub spec fn tile(spans: [Span], end: Int) -> Bool {
     and every i in 1..spans.size { spans[i - 1].end() == spans[i].start() }
 }
 
+// No gap follows another.
 pub spec fn gaps_are_whole(spans: [Span]) -> Bool {
   every i in 1..spans.size { spans[i - 1] is :frame(_) or spans[i] is :frame(_) }
 }
@@ -115,20 +116,17 @@ pub fn resync(capture: Capture, bus: Bus, max_errors: Errors) -> Timeline {
   var spans = List<Span>(), false_syncs = List<FalseSync>(), covered: Size = 0
   for index, found in matches {
     invariant covered <= capture.size and tile(spans, covered) and gaps_are_whole(spans)
-    invariant frames_are_real(spans, capture, bus, max_errors)
+
+    // Whatever was listed last came from an earlier match.
     invariant spans.is_empty()
       or index > 0
         and spans[spans.size - 1] is :frame(last)
         and last.start <= matches[index - 1].start
-    invariant every i in 0..index { is_listed(spans, false_syncs, matches[i].start) }
-    invariant every rejected in false_syncs {
-      rejected.is_justified(spans, capture, bus, max_errors)
-    }
-
-    invariant in_order(false_syncs)
     invariant every rejected in false_syncs {
       index > 0 and rejected.start <= matches[index - 1].start
     }
+
+    invariant every i in 0..index { is_listed(spans, false_syncs, matches[i].start) }
 
     (start, errors) = (found.start, found.errors)
     match frame.decode(capture, bus, found) {

@@ -18,27 +18,25 @@ proof fn words_slide(a: u32, b: u32, c: u32, d: u32, next: u32, count: Int) {
     across(b, c, count),
     across(c, d, count),
     across(d, next, count),
-  ) == window_of(a, b, c, d).shl(count).bit_or(U128 { low: u64(next) >> (32 - count) }) by {
-    cases count
-  }
+  ) == window_of(a, b, c, d).shl(count).bit_or(U128 { low: u64(next) >> (32 - count) })
 }
 
-proof fn slides(recorded: Capture, start: Size, count: Int) {
-  require start <= recorded.size, 0 <= count <= 8
-  claim recorded.window(start + count) == recorded.window(start)
+proof fn slides(capture: Capture, start: Size, count: Int) {
+  require start <= capture.size, 0 <= count <= 8
+  claim capture.window(start + count) == capture.window(start)
     .shl(count)
-    .bit_or(U128 { low: u64(recorded.word(start + 128)) >> (32 - count) })
+    .bit_or(U128 { low: u64(capture.word(start + 128)) >> (32 - count) })
 
-  word_across(recorded, start, count)
-  word_across(recorded, start + 32, count)
-  word_across(recorded, start + 64, count)
-  word_across(recorded, start + 96, count)
+  word_across(capture, start, count)
+  word_across(capture, start + 32, count)
+  word_across(capture, start + 64, count)
+  word_across(capture, start + 96, count)
   words_slide(
-    recorded.word(start),
-    recorded.word(start + 32),
-    recorded.word(start + 64),
-    recorded.word(start + 96),
-    recorded.word(start + 128),
+    capture.word(start),
+    capture.word(start + 32),
+    capture.word(start + 64),
+    capture.word(start + 96),
+    capture.word(start + 128),
     count,
   )
 }
@@ -95,9 +93,7 @@ proof fn five_bytes_have_all_errors(window: U128, sync_word: u32, offset: Offset
       == byte_at(wrong, place).count_ones()
   }
 
-  prove u32(window.shl(offset).high >> 32) ^ sync_word == u32.wrap(wrong >> (32 - offset)) by {
-    cases offset
-  }
+  prove u32(window.shl(offset).high >> 32) ^ sync_word == u32.wrap(wrong >> (32 - offset))
 
   ones_by_byte(wrong, offset)
 }
