@@ -4,6 +4,8 @@
 - **Which check fields can a bus have?** The spec leaves it to the bus specification. Here it's any
   CRC of 1 to 32 bits, over the address, the length and the payload. It leaves out the sync word,
   or a sync word with an allowed error could never begin a frame.
+- **Which bit of a field is sent first?** The highest. A bus that sends its lowest bit first can't be
+  described.
 - **Which of two overlapping frames is reported, if both verify?** The one that starts first. The
   other is listed as a false sync, with that reason. So a frame that lost its last bit can borrow
   an equal bit from the next sync word, and displace that intact frame.
@@ -17,3 +19,12 @@
 4. No sync match goes missing: it's a frame, or a false sync with a true reason. So damage to one
    frame doesn't hide the intact frames after it.
 5. The fast scan finds the same sync positions as a bit-by-bit scan.
+
+## Other rules
+- A sync word has to lie wholly in the capture to match.
+- A sync match inside a frame is decoded like any other, and listed as a false sync.
+- A false sync gets the first of these reasons that applies: its header runs past the end, its
+  length is over `max_length`, its body runs past the end, its check field is wrong, it overlaps.
+- No gap is empty, and no gap follows another. An empty capture has no gaps.
+- A bus file is refused if it has an unknown or repeated key, a value too large for its field, or a
+  polynomial of 0. Nothing is listed if either file is refused.
