@@ -67,7 +67,8 @@ For every capture, bus and number of errors, once the files have been read:
 - Every frame begins at a sync match within the allowed errors, and its check field equals the CRC
   worked out a bit at a time. Its address, length and payload are the capture's bits.
 - Frames never overlap, and frames plus gaps cover every bit of the capture exactly once.
-- Every sync match is a frame or a false sync, and each false sync's reason is true. A match that
+- Every sync match is a frame or a false sync, and never both. A false sync gets the first reason
+  that applies, and a length is only given if its whole header is in the capture. A match that
   verifies is only ever rejected for starting inside another frame.
 - The fast scan, which tests eight offsets at a time, finds the same matches as the bit-by-bit scan,
   and those are all the matches that there are.

@@ -12,7 +12,7 @@ pub data Frame {
   length: u32,  // in bytes
 }
 
-// Why a sync match doesn't begin a frame.
+// Why a sync match doesn't begin a frame. Of several that apply, the first is given.
 pub type Fault =
   | header_cut_short
   | too_long(length: u32)
@@ -63,16 +63,22 @@ pub spec fn Frame.is_read_from(self, capture: Capture, bus: Bus) -> Bool {
     and @length == length_at(capture, bus, @start)
 }
 
-pub spec fn Fault.is_true_at(self, capture: Capture, bus: Bus, start: Size) -> Bool {
+// A length is only known if the whole header is in the capture.
+pub spec fn has_length(capture: Capture, bus: Bus, start: Size, length: u32) -> Bool {
+  payload_start_at(bus, start) <= capture.size and length == length_at(capture, bus, start)
+}
+
+// The fault is true, and none that comes before it in Fault is.
+pub spec fn Fault.is_first_at(self, capture: Capture, bus: Bus, start: Size) -> Bool {
   match self {
     :header_cut_short => payload_start_at(bus, start) > capture.size
-    :too_long(length) => payload_start_at(bus, start) <= capture.size
-      and length == length_at(capture, bus, start)
-      and length > bus.max_length
-    :body_cut_short(length) =>
-      length == length_at(capture, bus, start) and end_at(capture, bus, start) > capture.size
-    :bad_check(recorded, computed) =>
-      recorded != computed and has_checks(capture, bus, start, recorded, computed)
+    :too_long(length) => has_length(capture, bus, start, length) and length > bus.max_length
+    :body_cut_short(length) => has_length(capture, bus, start, length)
+      and length <= bus.max_length
+      and end_at(capture, bus, start) > capture.size
+    :bad_check(recorded, computed) => length_at(capture, bus, start) <= bus.max_length
+      and has_checks(capture, bus, start, recorded, computed)
+      and recorded != computed
   }
 }
 
@@ -83,7 +89,7 @@ pub fn decode(capture: Capture, bus: Bus, found: Match) -> Verdict {
     frame.start == found.start and frame.is_read_from(capture, bus)
   }
 
-  claim if result is :faulty(fault) { fault.is_true_at(capture, bus, found.start) }
+  claim if result is :faulty(fault) { fault.is_first_at(capture, bus, found.start) }
 
   header_start = found.start + sync_bits
   payload_start = header_start + bus.address_bits + bus.length_bits

@@ -43,3 +43,12 @@ test "a length may be the bus's longest, and no more" {
   expect decode_first(frame_digits(bus, 3, "ab"), bus) is :verified(_)
   expect decode_first(frame_digits(bus, 3, "abc"), bus) == :faulty(:too_long(3))
 }
+
+// The length's first bit puts it over the limit, even while the rest of it is missing.
+test "of several faults, the first is given" {
+  bus = Bus { ..demo_bus(), max_length: 2 }
+  text = frame_digits(bus, 3, List.filled(32, u8(0)))
+  expect decode_first(text[..each(40..45)], bus) == :faulty(:header_cut_short)
+  expect decode_first(text[..each(45, text.size - 1)], bus) == :faulty(:too_long(32))
+  expect decode_first(flipped(text, 50), bus) == :faulty(:too_long(32))
+}

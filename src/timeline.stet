@@ -74,7 +74,7 @@ pub spec fn FalseSync.is_justified(
     and @errors == errors_at(capture, bus.sync_word, @start)
     and match @reason {
       :faulty(fault) =>
-        fault.is_true_at(capture, bus, @start) and not verifies(capture, bus, @start)
+        fault.is_first_at(capture, bus, @start) and not verifies(capture, bus, @start)
       :overlaps => verifies(capture, bus, @start) and has_frame_around(spans, @start)
     }
 }
@@ -92,7 +92,7 @@ pub fn resync(capture: Capture, bus: Bus, max_errors: Errors) -> Timeline {
   claim tile(result.spans, capture.size) and gaps_are_whole(result.spans)
   claim every bit in 0..capture.size { result.spans.count(span => span.covers(bit)) == 1 }
 
-  // Every match is accounted for, and none is rejected without a true reason.
+  // Every match is accounted for, and one that's rejected gets the first reason that applies.
   claim every start in 0..capture.size {
     if is_match(capture, bus.sync_word, max_errors, start) {
       is_listed(result.spans, result.false_syncs, start)
@@ -104,6 +104,9 @@ pub fn resync(capture: Capture, bus: Bus, max_errors: Errors) -> Timeline {
   }
 
   claim in_order(result.false_syncs)
+
+  // The harm: a match is never shown as both a frame and a false sync.
+  claim every rejected in result.false_syncs { not has_frame_at(result.spans, rejected.start) }
 
   // The harm: an intact frame is only ever left out for another that it starts inside.
   claim every start in 0..capture.size {
@@ -148,6 +151,21 @@ pub fn resync(capture: Capture, bus: Bus, max_errors: Errors) -> Timeline {
   }
 
   Timeline { spans, false_syncs }
+}
+
+// The claims leave no choice: one offset can't be given two reasons, or two sets of numbers.
+pub proof fn only_one_is_justified(
+  first: FalseSync,
+  second: FalseSync,
+  spans: [Span],
+  capture: Capture,
+  bus: Bus,
+  max_errors: Errors,
+) {
+  require first.start == second.start
+  require first.is_justified(spans, capture, bus, max_errors)
+  require second.is_justified(spans, capture, bus, max_errors)
+  claim first == second
 }
 
 proof fn tiles_cover_once(spans: [Span], end: Int, bit: Int) {

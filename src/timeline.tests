@@ -62,3 +62,9 @@ test "of two frames that share one bit, the first is reported" {
   expect timeline.outline() == "frame 0-69, gap 69-137"
   expect timeline.reasons() == [(68, :overlaps)]
 }
+
+test "a damaged frame in another's payload is rejected for its damage" {
+  outer = frame_digits(demo_bus(), 2, from_text(flipped(short_frame(), 50)).bytes)
+  expect resync_text(outer).outline() == "frame 0-133"
+  expect resync_text(outer).reasons() is [(45, :faulty(:bad_check(_, _)))]
+}
