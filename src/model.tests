@@ -1,14 +1,11 @@
 // Damages generated traffic, and compares the whole timeline with that of a slow model, which works
 // on digits and shares no code with the scan, the decoder or the CRC.
-import sim
 import ./bus { Bus }
 import ./capture { from_text }
-import ./check { Checker, Crc }
 import ./frame { Frame, Verdict }
-import ./sender { check_digits, digits, dropped, flipped, frame_digits }
+import ./sender { check_digits, digits, frame_digits, number }
 import ./timeline { FalseSync, Timeline, resync }
-
-fn number(text: Str) -> u32 { u32(text.parse_digits(2) else panic("not binary")) }
+import ./traffic { Piece, any_bus, any_max_errors, any_traffic }
 
 fn model_verdict(text: Str, on: Bus, start: Int, sync_errors: Int) -> Verdict {
   rest = text[start + 32..]
@@ -61,51 +58,17 @@ fn model(text: Str, on: Bus, max_errors: Int) -> Timeline {
   expected
 }
 
-fn any_bits(width: Int) -> u32 { u32(Sim.below(1 << width)) }
-
-// Narrow check fields and repetitive sync words make false frames and overlaps common.
-fn any_bus() -> Bus {
-  width = sim.one_of([1, 2, 5, 8, 16, 32])
-  polynomial = any_bits(width) | 1
-  Bus {
-    sync_word: sim.one_of([0, 0xaaaa_aaaa, 0x1acf_fc1d, any_bits(32)]),
-    address_bits: 1 + Sim.below(32),
-    length_bits: sim.one_of([2, 3, 8, 32]),
-    max_length: sim.one_of([2, 3]),
-    checker: Checker(Crc {
-      width,
-      polynomial,
-      initial: any_bits(width),
-      final_xor: any_bits(width),
-    }),
-  }
-}
-
-type Piece = intact | flipped_bit | dropped_bit | cut_short | noise
-
-fn any_digits(piece: Piece, on: Bus) -> Text {
-  payload = List.filled_by(Sim.below(4), _ => u8(any_bits(8)))
-  sent = frame_digits(on, any_bits(on.address_bits), payload)
-  at = Sim.below(sent.size)
-  match piece {
-    :intact => sent
-    :flipped_bit => flipped(sent, at)
-    :dropped_bit => dropped(sent, at)
-    :cut_short => sent[..at]
-    :noise => digits(any_bits(12), 1)
-  }
-}
-
 test "damaged traffic gives the model's timeline" (pieces: List<Piece>) {
   on = any_bus()
-  text = pieces.map(piece => any_digits(piece, on)).join("")
-  max_errors = sim.one_of([0, 1, 3, 10, 32])
-  found = resync(from_text(text), on, max_errors)
+  text = any_traffic(pieces, on)
+  max_errors = any_max_errors()
+  capture = from_text(text)
+  found = resync(capture, on, max_errors)
   expect found == model(text, on, max_errors)
 
   for span in found.spans {
     :frame(one) = span else continue
-    payload = one.payload(from_text(text), on)
+    payload = one.payload(capture, on)
     expect frame_digits(on, one.address, payload)[32..] == text[one.start + 32..one.end]
   }
 }

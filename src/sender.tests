@@ -9,6 +9,8 @@ pub fn demo_bus() -> Bus { bus.parse(demo_file) }
 
 pub fn digits(value: u32, width: Int) -> Text { u64(value).to_radix(2, width) }
 
+pub fn number(text: Str) -> u32 { u32(text.parse_digits(2) else panic("not binary")) }
+
 pub fn flipped(text: Str, at: Int) -> Text {
   "{text[..at]}{if text[at] == '0' { "1" } else { "0" }}{text[at + 1..]}"
 }
@@ -37,4 +39,11 @@ pub fn frame_digits(on: Bus, address: u32, payload: [u8]) -> Text {
     + payload.map(byte => digits(byte, 8)).join("")
 
   digits(on.sync_word, 32) + message + check_digits(on.checker.crc, message)
+}
+
+// The digits as bytes, with zeros to fill the last.
+pub fn packed(text: Str) -> List<u8> {
+  List.filled_by(text.size.ceil_div(8), index => {
+    u8(number(text[8 * index..].first_bytes(8).pad_end(8, '0')))
+  })
 }

@@ -1,0 +1,53 @@
+// Generates buses, and damaged traffic on them, for the tests that compare with the model.
+import sim
+import ./bus { Bus }
+import ./check { Checker, Crc }
+import ./sender { digits, dropped, flipped, frame_digits, packed }
+
+fn any_bits(width: Int) -> u32 { u32(Sim.below(1 << width)) }
+
+// Narrow check fields and repetitive sync words make false frames and overlaps common.
+pub fn any_bus() -> Bus {
+  width = 1 + Sim.below(sim.one_of([3, 32]))
+  length_bits = sim.one_of([1 + Sim.below(9), 1 + Sim.below(32), 32])
+  longest = u32((1 << length_bits) - 1)
+  Bus {
+    sync_word: sim.one_of([0, 0xaaaa_aaaa, 0x1acf_fc1d, any_bits(32)]),
+    address_bits: 1 + Sim.below(32),
+    length_bits,
+    max_length: min(longest, sim.one_of([0, 2, 3, 20, longest, longest])),
+    checker: Checker(Crc {
+      width,
+      polynomial: max(any_bits(width), 1),
+      initial: sim.one_of([0, any_bits(width)]),
+      final_xor: sim.one_of([0, any_bits(width)]),
+    }),
+  }
+}
+
+pub type Piece = intact | flipped_bit | dropped_bit | cut_short | nested | noise
+
+// A frame with as much of the payload as its length field can count. That may be over max_length.
+fn frame_with(payload: [u8], on: Bus) -> Text {
+  frame_digits(on, any_bits(on.address_bits), payload.first_items((1 << on.length_bits) - 1))
+}
+
+fn any_piece(piece: Piece, on: Bus) -> Text {
+  size = sim.one_of([Sim.below(4), Sim.below(4), Sim.below(24), Sim.below(300)])
+  sent = frame_with(List.filled_by(size, _ => u8(any_bits(8))), on)
+  at = Sim.below(sent.size)
+  match piece {
+    :intact => sent
+    :flipped_bit => flipped(sent, sim.one_of([at, at % 32]))
+    :dropped_bit => dropped(sent, at)
+    :cut_short => sent[..sim.one_of([at, min(at, 32 + Sim.below(64))])]
+    :nested => frame_with(packed(sent), on)
+    :noise => digits(any_bits(12), 1)
+  }
+}
+
+pub fn any_traffic(pieces: [Piece], on: Bus) -> Text {
+  pieces.map(piece => any_piece(piece, on)).join("")
+}
+
+pub fn any_max_errors() -> Int { sim.one_of([0, 1, 3, 10, 32]) }
