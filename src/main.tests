@@ -1,6 +1,8 @@
 // These tests run the real main on a simulated machine.
 import server/scenarios { CommandResult, run_command, start_command, write_file }
-import ./sender { demo_bus, frame_digits }
+import ./model_listing { model_listing }
+import ./sender { demo_bus, frame_digits, packed }
+import ./traffic { Piece, any_bus, any_bus_file, any_max_errors, any_text_file, any_traffic }
 
 const demo_bus_file: [u8] = embed "../examples/demo.bus"
 const demo_capture: [u8] = embed "../examples/demo.txt"
@@ -63,6 +65,35 @@ test "the reasons that the demo doesn't show" with scenarios {
       "   125       -  false sync  sync errors 0, length 9 is over the bus's limit of 8",
       "   258       -  false sync  sync errors 0, header runs past the end of the capture",
     ]
+  })
+}
+
+type Form = binary | text
+
+test "damaged traffic, read from files, is listed as the model lists it" (
+  pieces: List<Piece>,
+  form: Form,
+  is_piped: Bool,
+) with scenarios {
+  on = any_bus()
+  sent = any_traffic(pieces, on)
+  max_errors = any_max_errors()
+  bus_file = any_bus_file(on)
+  (file, recorded, flag) = match form {
+    :binary => (packed(sent), sent.pad_end(sent.size.round_up(8), '0'), "")
+    :text => (any_text_file(sent).into_bytes(), sent, "--text")
+  }
+
+  with_tool(() => {
+    write_file("bus", bus_file)
+    write_file("capture", file)
+    listed = if is_piped {
+      run_command("bus - --errors {max_errors} {flag}", input: file)
+    } else {
+      run_command("bus capture --errors {max_errors} {flag}")
+    }
+
+    expect listed == CommandResult { stdout: model_listing(recorded, on, max_errors) }
   })
 }
 

@@ -26,7 +26,7 @@ fn model_verdict(text: Str, on: Bus, start: Int, sync_errors: Int) -> Verdict {
   :verified(Frame { start, end: start + 32 + body.size, sync_errors, address, length })
 }
 
-fn model(text: Str, on: Bus, max_errors: Int) -> Timeline {
+pub fn model(text: Str, on: Bus, max_errors: Int) -> Timeline {
   sync_digits = digits(on.sync_word, 32)
   var expected = Timeline { spans: [], false_syncs: [] }, is_taken = List.filled(text.size, false)
   for start in 0..text.size {

@@ -1,4 +1,4 @@
-// Generates buses, and damaged traffic on them, for the tests that compare with the model.
+// Generates buses, damaged traffic and their files, for the tests that compare with the model.
 import sim
 import ./bus { Bus }
 import ./check { Checker, Crc }
@@ -51,3 +51,38 @@ pub fn any_traffic(pieces: [Piece], on: Bus) -> Text {
 }
 
 pub fn any_max_errors() -> Int { sim.one_of([0, 1, 3, 10, 32]) }
+
+fn any_line_end() -> Text { sim.one_of(["\n", "\r\n", " # sync = 1\n", "\t\n\n#01\r\n"]) }
+
+fn any_setting(key: Str, value: Int) -> Text {
+  spelling = sim.one_of(["{value}", "0x{value.hex(1)}", "0b{u64(value).to_radix(2, 1)}"])
+  "{sim.one_of(["", "\t"])}{key}{sim.one_of([" = ", "="])}{spelling}{any_line_end()}"
+}
+
+// The keys come in any order, and one that has its default value may be left out.
+pub fn any_bus_file(on: Bus) -> Text {
+  crc = on.checker.crc
+  settings: List<(Text, Int, Int?)> = [
+    ("sync", on.sync_word, none),
+    ("address_bits", on.address_bits, none),
+    ("length_bits", on.length_bits, none),
+    ("max_length", on.max_length, (1 << on.length_bits) - 1),
+    ("check_bits", crc.width, none),
+    ("check_polynomial", crc.polynomial, none),
+    ("check_initial", crc.initial, 0),
+    ("check_final_xor", crc.final_xor, 0),
+  ]
+
+  var lines = List<Text>()
+  for (key, value, default) in settings {
+    if value == default and Sim.below(4) < 3 { continue }
+    lines.insert(Sim.below(lines.size + 1), any_setting(key, value))
+  }
+
+  file = lines.join("")
+  sim.one_of([file, file.trim_end()])
+}
+
+pub fn any_text_file(text: Str) -> Text {
+  text.bytes.chunks(1 + Sim.below(80)).map(line => line.utf8_lossy()).join(any_line_end())
+}

@@ -1,0 +1,73 @@
+// What the tool should print for a capture's digits. It shares no code with the real listing: it
+// visits each offset in turn, reads fields from the digits, and writes its own numbers.
+import ./bus { Bus }
+import ./model { model }
+import ./sender { digits, number }
+import ./timeline { Reason, Span }
+
+fn hex_digits(bits: Str) -> Text {
+  padded = bits.pad_start(bits.size.round_up(4), '0')
+  padded.bytes.chunks(4)
+    .map(four => "{Char("0123456789abcdef"[number(four.utf8_lossy())])}")
+    .join("")
+}
+
+fn grouped(count: Int) -> Text {
+  if count < 1000 { "{count}" } else { "{grouped(count / 1000)},{(count % 1000).zero_pad(3)}" }
+}
+
+fn counted(count: Int, noun: Str) -> Text {
+  "{grouped(count)} {noun}{if count == 1 { "" } else { "s" }}"
+}
+
+fn span_words(span: Span, text: Str, on: Bus) -> Text {
+  :frame(found) = span else return "gap"
+  message = text[found.start + 32..found.end - on.checker.crc.width]
+  address = hex_digits(message[..on.address_bits])
+  payload = hex_digits(message[on.address_bits + on.length_bits..])
+  "frame       sync errors {found.sync_errors}, address 0x{address}, length {payload.size / 2}"
+    + if payload.is_empty() { "" } else { ", payload {payload}" }
+}
+
+fn reason_words(reason: Reason, on: Bus) -> Text {
+  :faulty(fault) = reason else return "verifies but overlaps the frame above"
+  match fault {
+    :header_cut_short => "header runs past the end of the capture"
+    :too_long(length) => "length {length} is over the bus's limit of {on.max_length}"
+    :body_cut_short(length) => "length {length} runs past the end of the capture"
+    :bad_check(recorded, computed) =>
+      "check field is 0x{hex_digits(digits(recorded, on.checker.crc.width))} but should be 0x"
+        + hex_digits(digits(computed, on.checker.crc.width))
+  }
+}
+
+pub fn model_listing(text: Str, on: Bus, max_errors: Int) -> Text {
+  timeline = model(text, on, max_errors)
+  spans = Map.of(timeline.spans, span => (Int(span.start()), span))
+  false_syncs = Map.of(timeline.false_syncs, rejected => (Int(rejected.start), rejected))
+
+  var rows: List<(Text, Text, Text)> = [("offset", "bits", "what")]
+  for offset in 0..text.size {
+    if spans.get(offset) is some(span) {
+      rows.push(("{offset}", "{span.end() - offset}", span_words(span, text, on)))
+    }
+
+    if false_syncs.get(offset) is some(rejected) {
+      why = reason_words(rejected.reason, on)
+      rows.push(("{offset}", "-", "false sync  sync errors {rejected.errors}, {why}"))
+    }
+  }
+
+  var width = 6, listing = ""
+  while text.size >= 10.pow(width) { width += 1 }
+  for (offset, bits, what) in rows {
+    listing.add("{" ".repeat(width - offset.size)}{offset}")
+    listing.add("{" ".repeat(2 + width - bits.size)}{bits}  {what}\n")
+  }
+
+  frames = timeline.spans.filter(span => span is :frame(_))
+  unexplained = text.size - frames.sum(span => span.end() - span.start())
+  listing.add("{counted(frames.size, "frame")}, {counted(spans.size - frames.size, "gap")}, ")
+  listing.add("{counted(false_syncs.size, "false sync")}; ")
+  listing + "unexplained bits: {grouped(unexplained)} of {grouped(text.size)}\n"
+}
