@@ -1,13 +1,16 @@
 #!/bin/sh
-# Runs the built program, $PROGRAM, on a capture of 64 MiB, and on a frame of 16 MiB.
+# Runs the built program, $PROGRAM, on a capture of 64 MiB, on a frame of 16 MiB, and at offsets
+# that don't fit in 32 bits. It compares every row.
 set -eu
 
-expect_totals() {
-  expected=$1
-  shift
-  "$PROGRAM" "$@" > out
-  [ "$(tail -n 1 out)" = "$expected" ] || { echo "expected '$expected', but got:"; tail -n 1 out; exit 1; }
+# Compares the listing with standard input.
+expect_listing() {
+  "$PROGRAM" bus capture "$@" > out
+  cmp - out || { echo "the listing ends with:"; tail -n 5 out | cut -c 1-200; exit 1; }
 }
+
+intact_frame() { printf '\032\317\374\035\022\000\000\000\001\100\123'; }
+damaged_frame() { printf '\032\317\374\035\022\000\000\000\001\101\123'; }
 
 cat > bus <<'END'
 sync = 0x1acffc1d
@@ -19,8 +22,8 @@ END
 
 # Each block of 256 bytes has an intact frame of 11, a damaged one, and silence.
 {
-  printf '\032\317\374\035\022\000\000\000\001\100\123'
-  printf '\032\317\374\035\022\000\000\000\001\101\123'
+  intact_frame
+  damaged_frame
   head -c 234 /dev/zero
 } > capture
 
@@ -29,9 +32,18 @@ for _ in $(seq 18); do
   mv doubled capture
 done
 
-expect_totals \
-  '262,144 frames, 262,144 gaps, 262,144 false syncs; unexplained bits: 513,802,240 of 536,870,912' \
-  bus capture --errors 2
+awk 'BEGIN {
+  row = "%9s  %9s  %s\n"
+  printf row, "offset", "bits", "what"
+  for (at = 0; at < 536870912; at += 2048) {
+    printf row, at, 88, "frame       sync errors 0, address 0x12, length 1, payload 40"
+    printf row, at + 88, 1960, "gap"
+    printf row, at + 88, "-", "false sync  sync errors 0, check field is 0x53 but should be 0x52"
+  }
+
+  printf "262,144 frames, 262,144 gaps, 262,144 false syncs; "
+  print "unexplained bits: 513,802,240 of 536,870,912"
+}' | expect_listing --errors 2
 
 {
   printf '\032\317\374\035\022\001\000\000\000'
@@ -39,4 +51,23 @@ expect_totals \
   printf '\023'
 } > capture
 
-expect_totals '1 frame, 0 gaps, 0 false syncs; unexplained bits: 0 of 134,217,808' bus capture
+{
+  echo '   offset       bits  what'
+  printf '        0  134217808  frame       sync errors 0, address 0x12, length 16777216, payload '
+  head -c 33554432 /dev/zero | tr '\000' 0
+  printf '\n1 frame, 0 gaps, 0 false syncs; unexplained bits: 0 of 134,217,808\n'
+} | expect_listing
+
+# The first 2^32 bits are a hole in the file, which takes no room on the disk.
+rm capture
+dd if=/dev/null of=capture bs=1048576 seek=512 2> /dev/null
+{ intact_frame; damaged_frame; } >> capture
+
+expect_listing <<'END'
+    offset        bits  what
+         0  4294967296  gap
+4294967296          88  frame       sync errors 0, address 0x12, length 1, payload 40
+4294967384          88  gap
+4294967384           -  false sync  sync errors 0, check field is 0x53 but should be 0x52
+1 frame, 2 gaps, 1 false sync; unexplained bits: 4,294,967,384 of 4,294,967,472
+END
