@@ -1,9 +1,11 @@
 // Writes a timeline for a person to read: a line for each frame, gap and false sync, and totals.
+part listing_format
+
 import codec
 import ./bus { Bus }
 import ./capture { Capture, Width }
-import ./frame { Frame }
-import ./timeline { Reason, Timeline }
+import ./frame { Frame, payload_start_at }
+import ./timeline { FalseSync, Reason, Span, Timeline }
 
 // Each false sync comes after the frame or the gap that it starts in.
 pub fn write<E>(timeline: Timeline, capture: Capture, bus: Bus, add: fn([u8]) fails E) {
@@ -12,15 +14,9 @@ pub fn write<E>(timeline: Timeline, capture: Capture, bus: Bus, add: fn([u8]) fa
 
   var listed: Size = 0
   for span in timeline.spans {
-    what = match span {
-      :frame(found) => "frame       {describe_frame(found, capture, bus)}"
-      :gap(_, _) => "gap"
-    }
-
-    add(row(width, "{span.start()}", "{span.end() - span.start()}", what))
+    add(span_row(span, width, capture, bus))
     while timeline.false_syncs.get(listed) is some(rejected) and rejected.start < span.end() {
-      why = describe_reason(rejected.reason, bus)
-      add(row(width, "{rejected.start}", "-", "false sync  sync errors {rejected.errors}, {why}"))
+      add(false_sync_row(rejected, width, bus))
       listed += 1
     }
   }
@@ -29,10 +25,32 @@ pub fn write<E>(timeline: Timeline, capture: Capture, bus: Bus, add: fn([u8]) fa
 }
 
 fn row(width: Size, offset: Str, bits: Str, what: Str) -> Text {
+  claim result == columns(width, offset, bits, what)
+
   "{offset.pad_start(width)}  {bits.pad_start(width)}  {what}\n"
 }
 
+fn span_row(span: Span, width: Size, capture: Capture, bus: Bus) -> Text {
+  claim result == span_line(span, width, capture, bus)
+
+  what = match span {
+    :frame(found) => "frame       {describe_frame(found, capture, bus)}"
+    :gap(_, _) => "gap"
+  }
+
+  row(width, "{span.start()}", "{span.end() - span.start()}", what)
+}
+
+fn false_sync_row(rejected: FalseSync, width: Size, bus: Bus) -> Text {
+  claim result == false_sync_line(rejected, width, bus)
+
+  why = describe_reason(rejected.reason, bus)
+  row(width, "{rejected.start}", "-", "false sync  sync errors {rejected.errors}, {why}")
+}
+
 fn describe_frame(found: Frame, capture: Capture, bus: Bus) -> Text {
+  claim result == frame_words(found, capture, bus)
+
   address = hex(found.address, bus.address_bits)
   header = "sync errors {found.sync_errors}, address {address}, length {found.length}"
   if found.length == 0 { return header }
@@ -40,6 +58,8 @@ fn describe_frame(found: Frame, capture: Capture, bus: Bus) -> Text {
 }
 
 fn describe_reason(reason: Reason, bus: Bus) -> Text {
+  claim result == reason_words(reason, bus)
+
   check_bits = bus.checker.crc.width
   match reason {
     :faulty(:header_cut_short) => "header runs past the end of the capture"
@@ -51,9 +71,18 @@ fn describe_reason(reason: Reason, bus: Bus) -> Text {
   }
 }
 
-fn hex(value: u32, width: Width) -> Text { "0x{u64(value).hex(width.ceil_div(4))}" }
+fn hex(value: u32, width: Width) -> Text {
+  claim result == hex_field(value, width)
+
+  // The harm: no digit of a value is cut off.
+  claim result.size > 2 and value_of_digits(result[2..], 16) == value
+
+  "0x{u64(value).hex(width.ceil_div(4))}"
+}
 
 fn totals(timeline: Timeline, capture: Capture) -> Text {
+  claim result == totals_line(timeline, capture)
+
   var frame_count = 0, gap_count = 0, gap_bits = 0
   for span in timeline.spans {
     match span {

@@ -1,0 +1,77 @@
+// What the listing should say, byte for byte. Only claims use this, and it shares nothing with the
+// code that writes the listing, so that a slip in one isn't made in the other.
+part of listing
+
+spec fn columns(width: Int, offset: [u8], bits: [u8], what: [u8]) -> [u8] {
+  offset.pad_start(width, ' ') + "  " + bits.pad_start(width, ' ') + "  " + what + "\n"
+}
+
+spec fn span_line(span: Span, width: Int, capture: Capture, bus: Bus) -> [u8] {
+  match span {
+    :frame(found) => columns(
+      width,
+      signed_decimal(found.start),
+      signed_decimal(found.end - found.start),
+      "frame       " + frame_words(found, capture, bus),
+    )
+    :gap(start, end) => columns(width, signed_decimal(start), signed_decimal(end - start), "gap")
+  }
+}
+
+spec fn false_sync_line(rejected: FalseSync, width: Int, bus: Bus) -> [u8] {
+  what = "false sync  sync errors "
+    + signed_decimal(rejected.errors)
+    + ", "
+    + reason_words(rejected.reason, bus)
+  columns(width, signed_decimal(rejected.start), "-", what)
+}
+
+spec fn frame_words(found: Frame, capture: Capture, bus: Bus) -> [u8] {
+  payload = range_list(0, found.length)
+    .map(index => u8(capture.field(payload_start_at(bus, found.start) + 8 * index, 8)))
+  "sync errors "
+    + signed_decimal(found.sync_errors)
+    + ", address "
+    + hex_field(found.address, bus.address_bits)
+    + ", length "
+    + signed_decimal(found.length)
+    + if found.length == 0 { "" } else { ", payload " + codec.hex_of(payload) }
+}
+
+spec fn reason_words(reason: Reason, bus: Bus) -> [u8] {
+  match reason {
+    :faulty(:header_cut_short) => "header runs past the end of the capture"
+    :faulty(:too_long(length)) => "length "
+      + signed_decimal(length)
+      + " is over the bus's limit of "
+      + signed_decimal(bus.max_length)
+    :faulty(:body_cut_short(length)) =>
+      "length " + signed_decimal(length) + " runs past the end of the capture"
+    :faulty(:bad_check(recorded, computed)) => "check field is "
+      + hex_field(recorded, bus.checker.crc.width)
+      + " but should be "
+      + hex_field(computed, bus.checker.crc.width)
+    :overlaps => "verifies but overlaps the frame above"
+  }
+}
+
+// A field has a digit for every four bits of its width, or as many as its value needs.
+spec fn hex_field(value: u32, width: Width) -> [u8] { "0x" + u64(value).hex((width + 3) / 4) }
+
+spec fn counted(count: Int, noun: [u8]) -> [u8] {
+  decimal_with_commas(count) + " " + noun + if count == 1 { "" } else { "s" }
+}
+
+spec fn totals_line(timeline: Timeline, capture: Capture) -> [u8] {
+  gap_bits = timeline.spans.sum(span => if span is :gap(start, end) { end - start } else { 0 })
+  counted(timeline.spans.count(span => span is :frame(_)), "frame")
+    + ", "
+    + counted(timeline.spans.count(span => span is :gap(_, _)), "gap")
+    + ", "
+    + counted(timeline.false_syncs.size, "false sync")
+    + "; unexplained bits: "
+    + decimal_with_commas(gap_bits)
+    + " of "
+    + decimal_with_commas(capture.size)
+    + "\n"
+}
