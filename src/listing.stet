@@ -2,26 +2,61 @@
 part listing_format
 
 import codec
+import io
+import system { Stdout }
 import ./bus { Bus }
 import ./capture { Capture, Width }
 import ./frame { Frame, payload_start_at }
-import ./timeline { FalseSync, Reason, Span, Timeline }
+import ./timeline { FalseSync, Reason, Span, Timeline, in_order, tile }
 
-// Each false sync comes after the frame or the gap that it starts in.
-pub fn write<E>(timeline: Timeline, capture: Capture, bus: Bus, add: fn([u8]) fails E) {
+// Each false sync comes after the frame or the gap that it starts in. The caller has to flush the
+// output, to learn whether any was lost.
+pub fn print(timeline: Timeline, capture: Capture, bus: Bus) {
+  proved require tile(timeline.spans, capture.size) and in_order(timeline.false_syncs)
+  claim io.printed() == text_of(timeline, capture, bus)
+
   width = max("{capture.size}".size, "offset".size)
-  add(row(width, "offset", "bits", "what"))
+  Stdout.write(row(width, "offset", "bits", "what"))
 
   var listed: Size = 0
-  for span in timeline.spans {
-    add(span_row(span, width, capture, bus))
+  for index, span in timeline.spans {
+    invariant listed <= timeline.false_syncs.size
+    invariant every at, rejected in timeline.false_syncs {
+      (at < listed) == (index > 0 and rejected.start < timeline.spans[index - 1].end())
+    }
+
+    invariant io.printed()
+      == heading(capture) + sections(timeline.spans[..index], timeline.false_syncs, capture, bus)
+
+    Stdout.write(span_row(span, width, capture, bus))
+    spec first = listed
     while timeline.false_syncs.get(listed) is some(rejected) and rejected.start < span.end() {
-      add(false_sync_row(rejected, width, bus))
+      invariant first <= listed <= timeline.false_syncs.size
+      invariant every at in first..listed { span.covers(timeline.false_syncs[at].start) }
+      invariant io.printed()
+        == heading(capture)
+          + sections(timeline.spans[..index], timeline.false_syncs, capture, bus)
+          + section(span, timeline.false_syncs[first..listed], capture, bus)
+
+      Stdout.write(false_sync_row(rejected, width, bus))
       listed += 1
     }
+
+    proof filter_is_a_slice(timeline.false_syncs, span, first, listed)
   }
 
-  add(totals(timeline, capture))
+  Stdout.write(totals(timeline, capture))
+}
+
+proof fn filter_is_a_slice(false_syncs: [FalseSync], span: Span, first: Int, end: Int) {
+  require 0 <= first <= end <= false_syncs.size
+  require every at, rejected in false_syncs { span.covers(rejected.start) == (first <= at < end) }
+  claim starting_in(span, false_syncs) == false_syncs[first..end]
+
+  last = false_syncs.size - 1
+  if last >= 0 {
+    filter_is_a_slice(false_syncs[..last], span, min(first, last), min(end, last))
+  }
 }
 
 fn row(width: Size, offset: Str, bits: Str, what: Str) -> Text {

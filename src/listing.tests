@@ -1,11 +1,12 @@
+import system { FakeStdout }
 import ./capture { from_bytes, from_text }
 import ./check { Checker, Crc }
 import ./sender { demo_bus, flipped, frame_digits, packed }
 
 fn listed(capture: Capture, bus: Bus) -> List<Text> {
-  var output = List<u8>()
-  write(timeline.resync(capture, bus, 0), capture, bus, line => output.extend(line))
-  output.utf8_lossy().lines().map(line => copy line)
+  var stdout = FakeStdout.new()
+  with Stdout = edit stdout { print(timeline.resync(capture, bus, 0), capture, bus) }
+  stdout.out.utf8_lossy().lines().map(line => copy line)
 }
 
 fn silence(size: Size) -> List<u8> { List.filled(size, u8(0)) }

@@ -2,6 +2,29 @@
 // code that writes the listing, so that a slip in one isn't made in the other.
 part of listing
 
+pub spec fn text_of(timeline: Timeline, capture: Capture, bus: Bus) -> [u8] {
+  heading(capture)
+    + sections(timeline.spans, timeline.false_syncs, capture, bus)
+    + totals_line(timeline, capture)
+}
+
+spec fn heading(capture: Capture) -> [u8] { columns(width_for(capture), "offset", "bits", "what") }
+
+spec fn sections(spans: [Span], false_syncs: [FalseSync], capture: Capture, bus: Bus) -> [u8] {
+  spans.flat_map(span => section(span, starting_in(span, false_syncs), capture, bus))
+}
+
+spec fn starting_in(span: Span, false_syncs: [FalseSync]) -> [FalseSync] {
+  false_syncs.filter(rejected => span.covers(rejected.start))
+}
+
+spec fn section(span: Span, inside: [FalseSync], capture: Capture, bus: Bus) -> [u8] {
+  span_line(span, width_for(capture), capture, bus)
+    + inside.flat_map(rejected => false_sync_line(rejected, width_for(capture), bus))
+}
+
+spec fn width_for(capture: Capture) -> Int { max(signed_decimal(capture.size).size, 6) }
+
 spec fn columns(width: Int, offset: [u8], bits: [u8], what: [u8]) -> [u8] {
   offset.pad_start(width, ' ') + "  " + bits.pad_start(width, ' ') + "  " + what + "\n"
 }

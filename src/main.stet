@@ -1,7 +1,7 @@
 // resync BUS CAPTURE [--errors N] [--text]
 import cli
 import io
-import system
+import system { Stdout }
 import ./bus
 import ./capture { Capture }
 import ./listing
@@ -41,8 +41,10 @@ fn run(options: Options) {
   specified = load_bus(options.bus)
   recorded = load_capture(options.capture, options.text)
   found = timeline.resync(recorded, specified, options.errors)
-  io.with_stdout(add => listing.write(found, recorded, specified, add)) catch e {
-    fail Failure.write_failed("the output is incomplete: {e.text()}")
+  listing.print(found, recorded, specified)
+  if Stdout.flush() is :failed(reason) {
+    lost = io.Error { path: "standard output", reason }
+    fail Failure.write_failed("the output is incomplete: {lost.text()}")
   }
 }
 

@@ -80,7 +80,9 @@ pub spec fn FalseSync.is_justified(
 }
 
 pub spec fn in_order(false_syncs: [FalseSync]) -> Bool {
-  every i in 1..false_syncs.size { false_syncs[i - 1].start < false_syncs[i].start }
+  every j in 0..false_syncs.size {
+    every i in 0..j { false_syncs[i].start < false_syncs[j].start }
+  }
 }
 
 pub spec fn is_listed(spans: [Span], false_syncs: [FalseSync], start: Int) -> Bool {
@@ -107,6 +109,14 @@ pub fn resync(capture: Capture, bus: Bus, max_errors: Errors) -> Timeline {
 
   // The harm: a match is never shown as both a frame and a false sync.
   claim every rejected in result.false_syncs { not has_frame_at(result.spans, rejected.start) }
+
+  // A false sync has one span to be listed under, and that's a frame if it's said to overlap one.
+  claim every rejected in result.false_syncs {
+    result.spans.count(span => span.covers(rejected.start)) == 1
+      and if rejected.reason is :overlaps {
+        any span in result.spans { span is :frame(_) and span.covers(rejected.start) }
+      }
+  }
 
   // The harm: an intact frame is only ever left out for another that it starts inside.
   claim every start in 0..capture.size {
@@ -148,6 +158,10 @@ pub fn resync(capture: Capture, bus: Bus, max_errors: Errors) -> Timeline {
   if covered < capture.size { spans.push(:gap(covered, capture.size)) }
   prove every bit in 0..capture.size { spans.count(span => span.covers(bit)) == 1 } by {
     tiles_cover_once(spans, capture.size, bit)
+  }
+
+  prove every rejected in false_syncs { spans.count(span => span.covers(rejected.start)) == 1 } by {
+    tiles_cover_once(spans, capture.size, rejected.start)
   }
 
   Timeline { spans, false_syncs }

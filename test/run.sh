@@ -46,7 +46,14 @@ diff expected out
 expect_exit 2 "$PROGRAM" bus missing
 expect_text err 'no such file or folder'
 
+# At 32 errors every offset matches, so this listing is longer than any buffer or pipe.
+head -c 4000 /dev/zero > silence
+expect_exit 0 "$PROGRAM" bus silence --errors 32
+"$PROGRAM" bus silence --errors 32 | { sleep 3; cmp - out; }
+
 if [ -w /dev/full ]; then
-  expect_exit 3 sh -c '"$PROGRAM" bus capture > /dev/full'
-  expect_text err 'the output is incomplete'
+  for arguments in capture 'silence --errors 32'; do
+    expect_exit 3 sh -c "\"\$PROGRAM\" bus $arguments > /dev/full"
+    expect_text err 'the output is incomplete: "standard output": the disk is full'
+  done
 fi
