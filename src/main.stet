@@ -23,6 +23,9 @@ Options is cli.Cli {
 // Each case holds the message for the user.
 type Failure = bad_input(Text) | write_failed(Text)
 
+// Only `run` prints a listing, apart from the help that cli prints.
+claim never uses Stdout except [run, cli.read, cli.report]
+
 fn load_bus(file: cli.File) -> bus.Bus {
   text = io.reader(file.path()).read_all() catch e { fail Failure.bad_input("{e.unquoted()}") }
   bus.parse(text) catch e { fail Failure.bad_input("{file.text()}: {e}") }
@@ -38,6 +41,25 @@ fn load_capture(file: cli.FileOrDash, is_text: Bool) -> Capture {
 }
 
 fn run(options: Options) {
+  // What's printed is the listing of the files that were named, with the errors that were allowed.
+  claim if succeeds {
+    any load_bus(bus_file) returned specified {
+      any load_capture(capture_file, is_text) returned recorded {
+        (bus_file, capture_file, is_text) == (options.bus, options.capture, options.text)
+          and io.printed() == listing.text_of(
+            timeline.resync(recorded, specified, options.errors),
+            recorded,
+            specified,
+          )
+      }
+    }
+  }
+
+  // Nothing is listed if either file is refused, and lost output is never passed over.
+  claim before Stdout.write(_) { load_bus returned _ and load_capture returned _ }
+  claim after Stdout.write(_) returned _ { Stdout.flush called }
+  claim if succeeds { last Stdout.flush returned :done }
+
   specified = load_bus(options.bus)
   recorded = load_capture(options.capture, options.text)
   found = timeline.resync(recorded, specified, options.errors)
@@ -54,6 +76,12 @@ fn report_error(exit_code: u8, message: Str) -> u8 {
 }
 
 fn main() -> u8 {
+  claim before run(options) {
+    last cli.read<Options>(_, _, _, _, _) returned given and given == options
+  }
+
+  claim if run failed _ { result != 0 }
+
   options = cli.read<Options>("resync") catch e { return cli.report(e) }
   run(options) catch failure {
     return match failure {
