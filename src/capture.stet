@@ -18,24 +18,61 @@ NotABit is Shown {
   fn text(self) -> LogLine { "line {@line}, column {@column}: expected 0 or 1" }
 }
 
+pub spec fn Capture.has_bytes(self, bytes: [u8]) -> Bool {
+  @size == 8 * bytes.size and every index, byte in bytes { @field(8 * index, 8) == byte }
+}
+
 pub fn from_bytes(take bytes: List<u8>) -> Capture {
+  claim result.has_bytes(old bytes)
+
   size = 8 * bytes.size
   Capture { bytes, size }
 }
 
+// What's left of a text capture without its comments and white space.
+pub spec fn symbols_in(text: [u8]) -> [u8] {
+  text.parts('\n').flat_map(line => symbols_of(line.cut('#').0))
+}
+
+spec fn symbols_of(content: [u8]) -> [u8] { content.filter(byte => not byte.is_space()) }
+
+pub spec fn Capture.has_digits(self, digits: [u8]) -> Bool {
+  @size == digits.size and every at, digit in digits { '0' + @bit(at) == digit }
+}
+
+// The bytes begin with these digits, and have zeros after them.
+spec fn spell(bytes: [u8], digits: [u8]) -> Bool {
+  bytes.size == (digits.size + 7) / 8 and every at in 0..8 * bytes.size {
+    '0' + ((bytes[at / 8] >> (7 - at % 8)) & 1) == if at < digits.size { digits[at] } else { '0' }
+  }
+}
+
 // Reads the digits 0 and 1. It ignores white space, and all from a # to the end of its line.
 pub fn from_text(text: [u8]) -> Capture {
+  claim succeeds == every symbol in symbols_in(text) { symbol is '0' | '1' }
+  claim if succeeds { result.has_digits(symbols_in(text)) }
+
   var bytes = List<u8>(), size: Size = 0, line_number = 0
+  spec var seen: [u8] = []
   for line in text.split('\n') {
+    invariant size == seen.size and spell(bytes, seen)
+    invariant seen + _rest.remaining().flat_map(each => symbols_of(each.cut('#').0))
+      == symbols_in(text)
+
     line_number += 1
     (digits, _) = line.cut('#')
+    spec before = seen
     for index, digit in digits {
+      invariant size == seen.size and spell(bytes, seen)
+      invariant seen == before + symbols_of(digits[..index])
+
       if digit.is_space() { continue }
       if digit is not '0' | '1' { fail NotABit { line: line_number, column: index + 1 } }
 
       if size % 8 == 0 { bytes.push(0) }
       bytes[size / 8] |= (digit - '0') << (7 - size % 8)
       size += 1
+      spec seen = seen + [digit]
     }
   }
 

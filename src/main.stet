@@ -32,6 +32,16 @@ fn load_bus(file: cli.File) -> bus.Bus {
 }
 
 fn load_capture(file: cli.FileOrDash, is_text: Bool) -> Capture {
+  claim if succeeds {
+    any io.Reader.read_all returned contents {
+      if is_text {
+        result.has_digits(capture.symbols_in(contents))
+      } else {
+        result.has_bytes(contents)
+      }
+    }
+  }
+
   bytes = io.reader_or_stdin(file.path()).read_all() catch e {
     fail Failure.bad_input("{e.unquoted()}")
   }
