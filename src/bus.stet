@@ -1,4 +1,6 @@
 // A bus specification, and the file that gives one in lines of `key = value`.
+part bus_format
+
 import ./capture { Width }
 import ./check { Checker, Crc }
 
@@ -42,6 +44,11 @@ Invalid is Shown {
 }
 
 pub fn parse(text: [u8]) -> Bus {
+  claim if succeeds { result.is_given_by(text) }
+  claim if succeeds {
+    result.max_length < 1 << result.length_bits and result.checker.crc.polynomial != 0
+  }
+
   settings = read_settings(text)
   sync_word = settings.required(:sync, 0, u32.max_value())
   address_bits = settings.width(:address_bits)
@@ -58,7 +65,19 @@ pub fn parse(text: [u8]) -> Bus {
     final_xor: settings.optional(:check_final_xor, 0, largest(width)) else 0,
   }
 
-  Bus { sync_word, address_bits, length_bits, max_length, checker: Checker(crc) }
+  bus = Bus { sync_word, address_bits, length_bits, max_length, checker: Checker(crc) }
+  prove every key: Key {
+    bus.value_of(key)
+      == if settings.by_key.get(key) is some(setting) {
+        setting.value.map(v => Int(v))
+      } else {
+        bus.default_of(key)
+      }
+  } by {
+    cases key
+  }
+
+  bus
 }
 
 fn largest(width: Width) -> u32 { u32.max_value() >> (32 - width) }
@@ -67,15 +86,34 @@ fn largest(width: Width) -> u32 { u32.max_value() >> (32 - width) }
 type Setting { line: Int, value: u32? }
 type Settings { by_key: Map<Key, Setting> }
 
+spec fn are_settings_of(by_key: Map<Key, Setting>, lines: [List<u8>]) -> Bool {
+  has_distinct_keys(lines) and every key: Key {
+    if line_for(lines, key) is some(at) {
+      by_key.get(key) is some(setting)
+        and if setting.value is some(value) { number_on(lines[at]) == Int(value) }
+    } else {
+      not by_key.has(key)
+    }
+  }
+}
+
 fn read_settings(text: [u8]) -> Settings {
+  claim if succeeds { are_settings_of(result.by_key, text.parts('\n')) }
+
+  spec lines = text.parts('\n')
   var by_key = Map<Key, Setting>(), line = 0
   for whole_line in text.split('\n') {
+    invariant 0 <= line <= lines.size and _rest.remaining() == lines[line..]
+    invariant are_settings_of(by_key, lines[..line])
+
     line += 1
     (content, _) = whole_line.cut('#')
     if content.trim().is_empty() { continue }
 
     (name, some(value)) = content.cut('=') else fail Invalid.not_a_setting(line)
-    key = Key.from_name(name.trim().utf8_lossy()) else fail Invalid.unknown_key(line)
+    key = Key.all.first_where(known => name.trim() == known.name)
+      else fail Invalid.unknown_key(line)
+    prove every other: Key { names(whole_line, other) == (other == key) }
     if by_key.has(key) { fail Invalid.repeated(line, key) }
     by_key[key] = Setting { line, value: parse_number(value.trim()) }
   }

@@ -33,6 +33,8 @@ pub type Checker { pub readonly crc: Crc, table: [u32; 256] }
   }
 
 pub fn Checker.new(crc: Crc) -> Checker {
+  claim result.crc == crc
+
   var table = [u32(0); 256]
   for top in 0..256 {
     table[top] = table_entry(u8(top), crc.at_top(crc.polynomial))

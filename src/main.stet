@@ -27,6 +27,10 @@ type Failure = bad_input(Text) | write_failed(Text)
 claim never uses Stdout except [run, cli.read, cli.report]
 
 fn load_bus(file: cli.File) -> bus.Bus {
+  claim if succeeds {
+    any io.Reader.read_all returned contents { result.is_given_by(contents) }
+  }
+
   text = io.reader(file.path()).read_all() catch e { fail Failure.bad_input("{e.unquoted()}") }
   bus.parse(text) catch e { fail Failure.bad_input("{file.text()}: {e}") }
 }

@@ -116,6 +116,22 @@ test "bad input is refused with 2, and nothing is listed" with scenarios {
   })
 }
 
+test "a bus file's refusal says what's wrong with it" with scenarios {
+  keys = "sync, address_bits, length_bits, max_length, check_bits, check_polynomial, "
+    + "check_initial, check_final_xor"
+
+  with_tool(() => {
+    write_file("unknown", concat([demo_bus_file, "Sync = 1"]))
+    write_file("repeated", concat([demo_bus_file, "length_bits = 6"]))
+    write_file("empty", "")
+    expect run_command("unknown demo.txt")
+      == refusal("unknown: line 10: the key must be one of {keys}")
+    expect run_command("repeated demo.txt")
+      == refusal("repeated: line 10: length_bits is given twice")
+    expect run_command("empty demo.txt") == refusal("empty: sync is missing")
+  })
+}
+
 test "a reader that goes away ends the tool with 141" with scenarios {
   with_tool(() => {
     process = start_command("demo.bus demo.txt")
