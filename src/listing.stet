@@ -116,10 +116,16 @@ fn hex(value: u32, width: Width) -> Text {
 }
 
 fn totals(timeline: Timeline, capture: Capture) -> Text {
+  proved require tile(timeline.spans, capture.size)
   claim result == totals_line(timeline, capture)
 
   var frame_count = 0, gap_count = 0, gap_bits = 0
-  for span in timeline.spans {
+  for index, span in timeline.spans {
+    spec covered = if index == 0 { 0 } else { timeline.spans[index - 1].end() }
+
+    invariant 0 <= gap_bits <= covered
+      and gap_bits + bits_in_frames(timeline.spans[..index]) == covered
+
     match span {
       :frame(_) => frame_count += 1
       :gap(start, end) => {

@@ -85,15 +85,19 @@ spec fn counted(count: Int, noun: [u8]) -> [u8] {
   decimal_with_commas(count) + " " + noun + if count == 1 { "" } else { "s" }
 }
 
+spec fn bits_in_frames(spans: [Span]) -> Int {
+  spans.sum(span => if span is :frame(found) { found.end - found.start } else { 0 })
+}
+
+// The code adds up the gaps, so this counts the unexplained bits the other way.
 spec fn totals_line(timeline: Timeline, capture: Capture) -> [u8] {
-  gap_bits = timeline.spans.sum(span => if span is :gap(start, end) { end - start } else { 0 })
   counted(timeline.spans.count(span => span is :frame(_)), "frame")
     + ", "
     + counted(timeline.spans.count(span => span is :gap(_, _)), "gap")
     + ", "
     + counted(timeline.false_syncs.size, "false sync")
     + "; unexplained bits: "
-    + decimal_with_commas(gap_bits)
+    + decimal_with_commas(capture.size - bits_in_frames(timeline.spans))
     + " of "
     + decimal_with_commas(capture.size)
     + "\n"

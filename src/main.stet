@@ -1,4 +1,6 @@
 // resync BUS CAPTURE [--errors N] [--text]
+must only panic explicitly
+
 import cli
 import io
 import system { Stdout }
