@@ -86,6 +86,7 @@ fn largest(width: Width) -> u32 { u32.max_value() >> (32 - width) }
 type Setting { line: Int, value: u32? }
 type Settings { by_key: Map<Key, Setting> }
 
+// The map has just the keys on these lines, and any value in it is its line's number.
 spec fn are_settings_of(by_key: Map<Key, Setting>, lines: [List<u8>]) -> Bool {
   has_distinct_keys(lines) and every key: Key {
     if line_for(lines, key) is some(at) {

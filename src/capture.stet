@@ -55,6 +55,7 @@ pub fn from_text(text: [u8]) -> Capture {
   var bytes = List<u8>(), size: Size = 0, line_number = 0
   spec var seen: [u8] = []
   for line in text.split('\n') {
+    // The bytes hold the digits seen so far, and the lines that are left have the rest.
     invariant size == seen.size and spell(bytes, seen)
     invariant seen + _rest.remaining().flat_map(each => symbols_of(each.cut('#').0))
       == symbols_in(text)

@@ -20,6 +20,7 @@ pub fn print(timeline: Timeline, capture: Capture, bus: Bus) {
 
   var listed: Size = 0
   for index, span in timeline.spans {
+    // The false syncs that have been listed are just those in the spans before this one.
     invariant listed <= timeline.false_syncs.size
     invariant every at, rejected in timeline.false_syncs {
       (at < listed) == (index > 0 and rejected.start < timeline.spans[index - 1].end())
@@ -48,6 +49,7 @@ pub fn print(timeline: Timeline, capture: Capture, bus: Bus) {
   Stdout.write(totals(timeline, capture))
 }
 
+// The run of false syncs that the loop takes for a span is all of those that start in it.
 proof fn filter_is_a_slice(false_syncs: [FalseSync], span: Span, first: Int, end: Int) {
   require 0 <= first <= end <= false_syncs.size
   require every at, rejected in false_syncs { span.covers(rejected.start) == (first <= at < end) }
