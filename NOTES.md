@@ -19,12 +19,15 @@
 4. No sync match goes missing: it's a frame, or a false sync with a true reason. So damage to one
    frame doesn't hide the intact frames after it.
 5. The fast scan finds the same sync positions as a bit-by-bit scan.
+6. The listing shows each frame, gap and false sync once, and its totals agree with its rows.
 
 ## Other rules
 - A sync word has to lie wholly in the capture to match.
 - A sync match inside a frame is decoded like any other, and listed as a false sync.
 - A false sync gets the first of these reasons that applies: its header runs past the end, its
   length is over `max_length`, its body runs past the end, its check field is wrong, it overlaps.
+- The offset and bits columns are as wide as the capture's size in bits, and at least six. An
+  address or a check field has a hex digit for every four bits of its width, rounded up.
 - No gap is empty, and no gap follows another. An empty capture has no gaps.
 - A bus file is refused if it has an unknown or repeated key, a value too large for its field, or a
   polynomial of 0. Nothing is listed if either file is refused.

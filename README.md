@@ -36,7 +36,8 @@ frame that it starts in.
 - `--errors` (`-e`) is how many bits of a sync word may be wrong, from 0 (the default) to 32.
 
 It exits with 0 after any scan, even one that finds no frames, with 2 for a wrong option or a file
-that's unreadable or malformed, and with 3 if the listing couldn't be written.
+that's unreadable or malformed, and with 3 if the listing couldn't be written. If its reader goes
+away, as after `| head`, it ends quietly with 141.
 
 ## The bus file
 
@@ -62,7 +63,7 @@ and a 16-bit length.
 
 ## What's proved
 
-For every capture, bus and number of errors, once the files have been read:
+For every capture, bus and number of errors:
 
 - Every frame begins at a sync match within the allowed errors, and its check field equals the CRC
   worked out a bit at a time. Its address, length and payload are the capture's bits.
@@ -72,14 +73,32 @@ For every capture, bus and number of errors, once the files have been read:
   verifies is only ever rejected for starting inside another frame.
 - The fast scan, which tests eight offsets at a time, finds the same matches as the bit-by-bit scan,
   and those are all the matches that there are.
+- The listing is exactly that of these frames, gaps and false syncs, byte for byte. Each has one
+  row, in order, with each false sync under the frame or gap that it starts in. The totals count
+  them, and the unexplained bits are all those that aren't in a frame.
+- A capture has its file's bits, in order. A text capture is refused if, and only if, it has
+  something other than bits, white space and comments.
+- If a bus file is accepted, it has no unknown or repeated key, each value fits its field, and the
+  polynomial isn't 0. The bus has the file's values, and the defaults for the keys that it leaves out.
+- Nothing is listed if either file is refused. The exit code isn't 0 then, or if output was lost.
+- No index or sum in the tool's own code goes out of range.
+
+The proofs start at the options that the command line was parsed into, and at the bytes that were
+read. They end where the listing is handed to standard output. They're about runs that finish, and
+say nothing of time or memory.
 
 ## What's only tested
 
 - That the bit-at-a-time CRC is the standard one. It's compared with published check values, and
-  with long division.
-- Reading the command line, the bus file and a text capture, and printing the listing and its
-  totals.
+  with long division for generated polynomials of 1 to 32 bits.
+- That every valid bus file is accepted.
+- Parsing the command line, opening the files that it names and starting the scan, the words and
+  line numbers in a refusal, and which exit code each failure gets.
 
-The tests also compare the frames, gaps and false syncs of generated, damaged traffic with a slow
-model's, and run the built program on 64 MiB. No proof says that a frame was really sent: noise
-passes a check field of n bits about once in 2^n tries.
+The tests also generate buses and damaged traffic, with payloads of up to 300 bytes, and write them
+as bus files and as binary and text captures. They compare all that the command prints with a slow
+model's listing. Scripts check every row that the built program prints for 64 MiB of traffic, for a
+frame of 16 MiB, and at offsets past 2^32.
+
+No proof says that a frame was really sent: noise passes a check field of n bits about once in 2^n
+tries.

@@ -1,5 +1,5 @@
-// What the listing should say, byte for byte. Only claims use this, and it shares nothing with the
-// code that writes the listing, so that a slip in one isn't made in the other.
+// What the listing should say, byte for byte. Only claims use this. Keep it apart from the code
+// that writes the listing, so that a slip in one isn't made in the other.
 part of listing
 
 pub spec fn text_of(timeline: Timeline, capture: Capture, bus: Bus) -> [u8] {
