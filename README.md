@@ -79,9 +79,10 @@ For every capture, bus and number of errors:
 - A capture has its file's bits, in order. A text capture is refused if, and only if, it has
   something other than bits, white space and comments.
 - If a bus file is accepted, it has no unknown or repeated key, each value fits its field, and the
-  polynomial isn't 0. The bus has the file's values, and the defaults for the keys that it leaves out.
+  polynomial isn't 0. The bus has the file's values, and defaults for the keys that it leaves out.
 - Nothing is listed if either file is refused. The exit code isn't 0 then, or if output was lost.
-- No index or sum in the tool's own code goes out of range.
+- No index or sum in the tool's own code goes out of range. A count that goes up by one may be left
+  to a check at run time.
 
 The proofs start at the options that the command line was parsed into, and at the bytes that were
 read. They end where the listing is handed to standard output. They're about runs that finish, and
