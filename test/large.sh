@@ -1,16 +1,24 @@
 #!/bin/sh
-# Runs the built program, $PROGRAM, on a capture of 64 MiB, on a frame of 16 MiB, and at offsets
-# that don't fit in 32 bits. It compares every row.
+# Runs the built program, $PROGRAM, on a capture of 64 MiB, on damaged lengths of 8 MiB, on a frame
+# of 16 MiB, and at offsets that don't fit in 32 bits. It compares every row.
 set -eu
 
-# Compares the listing with standard input.
+# Compares the listing with standard input. No scan here needs more than a few seconds.
 expect_listing() {
-  "$PROGRAM" bus capture "$@" > out
+  timeout 60 "$PROGRAM" bus capture "$@" > out || { echo "the scan ended with $?"; exit 1; }
   cmp - out || { echo "the listing ends with:"; tail -n 5 out | cut -c 1-200; exit 1; }
 }
 
 intact_frame() { printf '\032\317\374\035\022\000\000\000\001\100\123'; }
 damaged_frame() { printf '\032\317\374\035\022\000\000\000\001\101\123'; }
+damaged_length() { printf '\032\317\374\035\022\000\200\000\001\100\123'; }
+
+double_capture() {
+  for _ in $(seq "$1"); do
+    cat capture capture > doubled
+    mv doubled capture
+  done
+}
 
 cat > bus <<'END'
 sync = 0x1acffc1d
@@ -27,10 +35,7 @@ END
   head -c 234 /dev/zero
 } > capture
 
-for _ in $(seq 18); do
-  cat capture capture > doubled
-  mv doubled capture
-done
+double_capture 18
 
 awk 'BEGIN {
   row = "%9s  %9s  %s\n"
@@ -44,6 +49,30 @@ awk 'BEGIN {
   printf "262,144 frames, 262,144 gaps, 262,144 false syncs; "
   print "unexplained bits: 513,802,240 of 536,870,912"
 }' | expect_listing --errors 2
+
+# One flipped bit makes each second frame claim 8 MiB, which comes to 256 GiB of payloads to check.
+{
+  intact_frame
+  damaged_length
+  head -c 234 /dev/zero
+} > capture
+
+double_capture 16
+
+awk 'BEGIN {
+  row = "%9s  %9s  %s\n"
+  printf row, "offset", "bits", "what"
+  for (at = 0; at < 134217728; at += 2048) {
+    why = "check field is 0x53 but should be 0xd3"
+    if (at >= 67108864) why = "length 8388609 runs past the end of the capture"
+    printf row, at, 88, "frame       sync errors 0, address 0x12, length 1, payload 40"
+    printf row, at + 88, 1960, "gap"
+    printf row, at + 88, "-", "false sync  sync errors 0, " why
+  }
+
+  printf "65,536 frames, 65,536 gaps, 65,536 false syncs; "
+  print "unexplained bits: 128,450,560 of 134,217,728"
+}' | expect_listing
 
 {
   printf '\032\317\374\035\022\001\000\000\000'
