@@ -1,4 +1,5 @@
 // Divides a whole capture into frames and gaps, and keeps the sync matches that it rejected.
+import cost
 import ./bus { Bus }
 import ./capture { Capture }
 import ./frame { Fault, Frame, verifies }
@@ -124,6 +125,9 @@ pub fn resync(capture: Capture, bus: Bus, max_errors: Errors) -> Timeline {
       has_frame_at(result.spans, start) or has_frame_around(result.spans, start)
     }
   }
+
+  // The harm: damage, such as a length that claims far too much, never makes a scan drag on.
+  claim cost.steps() <= 2200 * capture.size + 20_000
 
   matches = sync.scan(capture, bus.sync_word, max_errors)
   var spans = List<Span>(), false_syncs = List<FalseSync>(), covered: Size = 0
