@@ -20,6 +20,7 @@
    frame doesn't hide the intact frames after it.
 5. The fast scan finds the same sync positions as a bit-by-bit scan.
 6. The listing shows each frame, gap and false sync once, and its totals agree with its rows.
+7. Finding the frames takes time in proportion to my capture's size, however it's damaged.
 
 ## Other rules
 - A sync word has to lie wholly in the capture to match.

@@ -56,10 +56,11 @@ decimal, `0x` hex or `0b` binary.
 
 ## Speed
 
-100 MB of noise takes about half a second. The capture and its matches are held in memory. Each
-match costs a CRC over the length that it claims, so if you allow many errors on a bus with a wide
-length field, set `max_length`. Without it, 10 MB of noise takes about 30 seconds with `--errors 8`
-and a 16-bit length.
+100 MB of noise takes about half a second, and 64 MiB of traffic with a million frames about a
+second and a half. A false sync costs about the same whatever length it claims.
+
+The capture and its matches are held in memory, at about 50 bytes a match. That adds up if you allow
+many errors: 1 MB of noise has 28,000 matches at `--errors 8`, and 8 million at `--errors 32`.
 
 ## What's proved
 
@@ -81,12 +82,14 @@ For every capture, bus and number of errors:
 - If a bus file is accepted, it has no unknown or repeated key, each value fits its field, and the
   polynomial isn't 0. The bus has the file's values, and defaults for the keys that it leaves out.
 - Nothing is listed if either file is refused. The exit code isn't 0 then, or if output was lost.
+- The steps that it takes to find the frames, gaps and false syncs grow no faster than the capture,
+  whatever its damage. That's in Stet's model of steps, and leaves out reading and printing.
 - No index or sum in the tool's own code goes out of range. A count that goes up by one may be left
   to a check at run time.
 
 The proofs start at the options that the command line was parsed into, and at the bytes that were
 read. They end where the listing is handed to standard output. They're about runs that finish, and
-say nothing of time or memory.
+say nothing of memory.
 
 ## What's only tested
 
@@ -98,8 +101,8 @@ say nothing of time or memory.
 
 The tests also generate buses and damaged traffic, with payloads of up to 300 bytes, and write them
 as bus files and as binary and text captures. They compare all that the command prints with a slow
-model's listing. Scripts check every row that the built program prints for 64 MiB of traffic, for a
-frame of 16 MiB, and at offsets past 2^32.
+model's listing. Scripts check every row that the built program prints for 64 MiB of traffic, for
+damaged lengths of 8 MiB, for a frame of 16 MiB, and at offsets past 2^32.
 
 No proof says that a frame was really sent: noise passes a check field of n bits about once in 2^n
 tries.

@@ -1,4 +1,7 @@
 // Works out a check field: a CRC over any run of bits, taken in the order that they were sent.
+part check_index, proofs/check
+
+import cost
 import ./capture { Capture, Width }
 
 // A CRC as the catalogs give it. The polynomial leaves out its highest term.
@@ -18,8 +21,12 @@ inline fn shift_in(register: u32, bit: u8, polynomial: u32) -> u32 {
 
 // The definition: the CRC of the capture's bits from `start` up to `end`.
 pub fn Crc.bit_by_bit(self, capture: Capture, start: Size, end: Size) -> u32 {
+  claim result == @finish(after_bits(@at_top(@initial), capture, start, end, @at_top(@polynomial)))
+
   var register = @at_top(@initial)
   for at in start..end {
+    invariant register == after_bits(@at_top(@initial), capture, start, at, @at_top(@polynomial))
+
     register = shift_in(register, capture.bit(at), @at_top(@polynomial))
   }
 
@@ -27,7 +34,12 @@ pub fn Crc.bit_by_bit(self, capture: Capture, start: Size, end: Size) -> u32 {
 }
 
 // A CRC, with a table of what shifting out each top byte leaves in the register.
-pub type Checker { pub readonly crc: Crc, table: [u32; 256] }
+pub type Checker {
+  pub readonly crc: Crc,
+  table: [u32; 256],
+  block_power: u32,  // What one of an Index's blocks of zeros leaves of a 1.
+}
+  claim @block_power == after_zeros(1, block_bits, @crc.at_top(@crc.polynomial))
   claim every top in 0..256 {
     @table[top] == table_entry(u8(top), @crc.at_top(@crc.polynomial))
   }
@@ -40,7 +52,14 @@ pub fn Checker.new(crc: Crc) -> Checker {
     table[top] = table_entry(u8(top), crc.at_top(crc.polynomial))
   }
 
-  Checker { crc, table }
+  var block_power = u32(1)
+  for count in 0..block_bits {
+    invariant block_power == after_zeros(1, count, crc.at_top(crc.polynomial))
+
+    block_power = shift_in(block_power, 0, crc.at_top(crc.polynomial))
+  }
+
+  Checker { crc, table, block_power }
 }
 
 fn table_entry(top: u8, polynomial: u32) -> u32 {
@@ -49,22 +68,25 @@ fn table_entry(top: u8, polynomial: u32) -> u32 {
   register
 }
 
-// Takes the capture's whole bytes through the table, and the bits on either side one at a time.
-pub fn Checker.compute(self, capture: Capture, start: Size, end: Size) -> u32 {
-  require start <= end <= capture.size
-  claim result == @crc.bit_by_bit(capture, start, end)
+inline fn Checker.polynomial(self) -> u32 { @crc.at_top(@crc.polynomial) }
 
-  polynomial = @crc.at_top(@crc.polynomial)
-  var register = @crc.at_top(@crc.initial), at = start
+// Takes the capture's whole bytes through the table, and the bits on either side one at a time.
+fn Checker.advance(self, from_register: u32, capture: Capture, start: Size, end: Size) -> u32 {
+  require start <= end <= capture.size
+  claim result == after_bits(from_register, capture, start, end, @polynomial())
+  claim cost.steps() <= end - start
+
+  polynomial = @polynomial()
+  var register = from_register, at = start
   while at < end {
     invariant start <= at <= end
-    invariant register == Crc.bit_by_bit.given(@crc, capture, start, end).after(at - start).register
+    invariant register == after_bits(from_register, capture, start, at, polynomial)
 
     if at % 8 == 0 and at + 8 <= end {
       spec byte = capture.bytes[at / 8]
       prove every k in 0..8 { capture.bit(at + k) == (byte >> (7 - k)) & 1 }
       prove every k in 0..9 {
-        Crc.bit_by_bit.given(@crc, capture, start, end).after(at - start + k).register
+        after_bits(from_register, capture, start, at + k, polynomial)
           == shifted_in(register, byte, k, polynomial)
       }
 
@@ -77,18 +99,5 @@ pub fn Checker.compute(self, capture: Capture, start: Size, end: Size) -> u32 {
     }
   }
 
-  @crc.finish(register)
-}
-
-// The register after the first `count` bits of a byte.
-spec fn shifted_in(register: u32, byte: u8, count: Int, polynomial: u32) -> u32 {
-  require 0 <= count <= 8
-
-  if count == 0 { return register }
-  shift_in(shifted_in(register, byte, count - 1, polynomial), (byte >> (8 - count)) & 1, polynomial)
-}
-
-proof fn table_takes_a_byte(register: u32, byte: u8, polynomial: u32) {
-  claim shifted_in(register, byte, 8, polynomial)
-    == (register <<% 8) ^ table_entry(u8(register >> 24) ^ byte, polynomial)
+  register
 }

@@ -1,4 +1,7 @@
+import sim
 import ./capture { from_bytes, from_text }
+import ./sender { check_digits, number }
+import ./traffic { any_bus }
 
 // From the catalog of parametrised CRC algorithms. `check` is the CRC of the text "123456789".
 table Known   | width: Width | polynomial: u32 | initial: u32 | final_xor: u32 | check: u32 {
@@ -22,7 +25,9 @@ test "known CRCs have their check values, at every bit offset" {
   digits = "123456789".bytes.map(byte => u64(byte).to_radix(2, 8)).join("")
   capture = from_text("1".repeat(start) + digits + "1011")
   expect known.crc().bit_by_bit(capture, start, start + 72) == known.check
-  expect Checker(known.crc()).compute(capture, start, start + 72) == known.check
+  checker = Checker(known.crc())
+  var index = Index(checker, capture)
+  expect index.compute(start, start + 72) == known.check
 }
 
 test "the table gives the definition's answer for any run of bits" (
@@ -34,6 +39,24 @@ test "the table gives the definition's answer for any run of bits" (
   capture = from_bytes(bytes)
   (a, b) = (Int(first) % (capture.size + 1), Int(second) % (capture.size + 1))
   (start, end) = (min(a, b), max(a, b))
-  expect Checker(known.crc()).compute(capture, start, end)
-    == known.crc().bit_by_bit(capture, start, end)
+  checker = Checker(known.crc())
+  var index = Index(checker, capture)
+  expect index.compute(start, end) == known.crc().bit_by_bit(capture, start, end)
+}
+
+// One index answers all the runs, in any order, and they start and end on each side of its blocks.
+test "a long run has the CRC that long division gives" (runs: [(u8, u8); 4]) {
+  checker = any_bus().checker
+  text = List.filled_by(5 * block_bits + Sim.below(3), _ => "{Sim.below(2)}").join("")
+  capture = from_text(text)
+  var index = Index(checker, capture)
+  for (first, second) in runs {
+    (a, b) = (near_a_block(first, text.size), near_a_block(second, text.size))
+    (start, end) = (min(a, b), max(a, b))
+    expect index.compute(start, end) == number(check_digits(checker.crc, text[start..end]))
+  }
+}
+
+fn near_a_block(choice: u8, size: Size) -> Size {
+  (Int(choice % 6) * block_bits + sim.one_of([-9, -1, 0, 1, Sim.below(block_bits)])).clamp(0, size)
 }

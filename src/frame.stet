@@ -1,6 +1,8 @@
 // Decodes what follows a sync match, and decides whether it's a frame.
+import cost
 import ./bus { Bus }
 import ./capture { Capture, Width, word_across }
+import ./check
 import ./sync { Errors, Match, sync_bits }
 
 // A frame has the capture's bits from `start` up to `end`.
@@ -82,7 +84,8 @@ pub spec fn Fault.is_first_at(self, capture: Capture, bus: Bus, start: Size) -> 
   }
 }
 
-pub fn decode(capture: Capture, bus: Bus, found: Match) -> Verdict {
+pub fn decode(capture: Capture, bus: Bus, edit checks: check.Index, found: Match) -> Verdict {
+  proved require checks.capture == capture and checks.checker == bus.checker
   proved require found.start <= capture.size and found.is_read_from(capture, bus.sync_word)
   claim (result is :verified(_)) == verifies(capture, bus, found.start)
   claim if result is :verified(frame) {
@@ -90,6 +93,8 @@ pub fn decode(capture: Capture, bus: Bus, found: Match) -> Verdict {
   }
 
   claim if result is :faulty(fault) { fault.is_first_at(capture, bus, found.start) }
+  claim checks.capture == capture and checks.checker == bus.checker
+  claim cost.steps() <= 2100 + 3 * (checks.bits_read() - old checks.bits_read())
 
   header_start = found.start + sync_bits
   payload_start = header_start + bus.address_bits + bus.length_bits
@@ -105,7 +110,7 @@ pub fn decode(capture: Capture, bus: Bus, found: Match) -> Verdict {
   if end > capture.size { return :faulty(:body_cut_short(length)) }
 
   recorded = capture.field(check_start, bus.checker.crc.width)
-  computed = bus.checker.compute(capture, header_start, check_start)
+  computed = checks.compute(header_start, check_start)
   if recorded != computed { return :faulty(:bad_check(recorded, computed)) }
 
   :verified(Frame { start: found.start, end, sync_errors: found.errors, address, length })

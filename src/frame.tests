@@ -4,7 +4,8 @@ import ./sender { demo_bus, flipped, frame_digits }
 
 fn decode_first(text: Str, bus: Bus) -> Verdict {
   capture = from_text(text)
-  decode(capture, bus, sync.scan(capture, bus.sync_word, 0)[0])
+  var checks = check.Index(bus.checker, capture)
+  decode(capture, bus, edit checks, sync.scan(capture, bus.sync_word, 0)[0])
 }
 
 test "a frame is decoded at any offset" {

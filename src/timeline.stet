@@ -2,6 +2,7 @@
 import cost
 import ./bus { Bus }
 import ./capture { Capture }
+import ./check
 import ./frame { Fault, Frame, verifies }
 import ./sync { Errors, errors_at, is_match }
 
@@ -130,6 +131,7 @@ pub fn resync(capture: Capture, bus: Bus, max_errors: Errors) -> Timeline {
   claim cost.steps() <= 2200 * capture.size + 20_000
 
   matches = sync.scan(capture, bus.sync_word, max_errors)
+  var checks = check.Index(bus.checker, capture)
   var spans = List<Span>(), false_syncs = List<FalseSync>(), covered: Size = 0
   for index, found in matches {
     invariant covered <= capture.size and tile(spans, covered) and gaps_are_whole(spans)
@@ -144,9 +146,11 @@ pub fn resync(capture: Capture, bus: Bus, max_errors: Errors) -> Timeline {
     }
 
     invariant every i in 0..index { is_listed(spans, false_syncs, matches[i].start) }
+    invariant checks.capture == capture and checks.checker == bus.checker
+    invariant cost.steps() <= 4 * capture.size + 15_000 + 2110 * index + 3 * checks.bits_read()
 
     (start, errors) = (found.start, found.errors)
-    match frame.decode(capture, bus, found) {
+    match frame.decode(capture, bus, edit checks, found) {
       // Its length can't be trusted, so the bits that it lays claim to are still searched.
       :faulty(fault) => false_syncs.push(FalseSync { start, errors, reason: :faulty(fault) })
       :verified(_) if start < covered =>
