@@ -40,6 +40,15 @@ test "the demo, with errors allowed and without" with scenarios {
   })
 }
 
+test "a carriage return ends a comment" with scenarios {
+  with_tool(() => {
+    write_file("cr.txt", demo_capture.replace("\n", "\r"))
+    write_file("mixed.bus", demo_bus_file.replace("0x1021\n", "0x1021 # CCITT\r"))
+    files = each("demo.bus cr.txt", "mixed.bus demo.txt")
+    expect run_command("{files} --text --errors 2") == CommandResult { stdout: demo_listing }
+  })
+}
+
 test "a binary capture, and an empty one" with scenarios {
   with_tool(() => {
     write_file("raw", capture.from_text("111" + frame_digits(demo_bus(), 1, [0xff])).bytes)
