@@ -52,7 +52,13 @@ pub fn any_traffic(pieces: [Piece], on: Bus) -> Text {
 
 pub fn any_max_errors() -> Int { sim.one_of([0, 1, 3, 10, 32]) }
 
-fn any_line_end() -> Text { sim.one_of(["\n", "\r\n", " # sync = 1\n", "\t\n\n#01\r\n"]) }
+fn any_line_break() -> Text { sim.one_of(["\n", "\r\n", "\r"]) }
+
+// A line break, perhaps after a comment or before a blank line and a line of comment.
+fn any_line_end() -> Text {
+  before = sim.one_of(["", "", " # sync = 1", "\t{any_line_break()}{any_line_break()}#01"])
+  before + any_line_break()
+}
 
 fn any_setting(key: Str, value: Int) -> Text {
   spelling = sim.one_of(["{value}", "0x{value.hex(1)}", "0b{u64(value).to_radix(2, 1)}"])
