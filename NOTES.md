@@ -30,5 +30,6 @@
 - The offset and bits columns are as wide as the capture's size in bits, and at least six. An
   address or a check field has a hex digit for every four bits of its width, rounded up.
 - No gap is empty, and no gap follows another. An empty capture has no gaps.
+- A line of a bus file or a text capture, and so its comment, ends at LF, CR LF or CR.
 - A bus file is refused if it has an unknown or repeated key, a value too large for its field, or a
   polynomial of 0. Nothing is listed if either file is refused.

@@ -6,6 +6,7 @@ import io
 import system { Stdout }
 import ./bus
 import ./capture { Capture }
+import ./line_ends { with_line_feeds }
 import ./listing
 import ./sync
 import ./timeline
@@ -30,18 +31,18 @@ claim never uses Stdout except [run, cli.read, cli.report]
 
 fn load_bus(file: cli.File) -> bus.Bus {
   claim if succeeds {
-    any io.Reader.read_all returned contents { result.is_given_by(contents) }
+    any io.Reader.read_all returned contents { result.is_given_by(with_line_feeds(contents)) }
   }
 
   text = io.reader(file.path()).read_all() catch e { fail Failure.bad_input("{e.unquoted()}") }
-  bus.parse(text) catch e { fail Failure.bad_input("{file.text()}: {e}") }
+  bus.parse(line_ends.unified(text)) catch e { fail Failure.bad_input("{file.text()}: {e}") }
 }
 
 fn load_capture(file: cli.FileOrDash, is_text: Bool) -> Capture {
   claim if succeeds {
     any io.Reader.read_all returned contents {
       if is_text {
-        result.has_digits(capture.symbols_in(contents))
+        result.has_digits(capture.symbols_in(with_line_feeds(contents)))
       } else {
         result.has_bytes(contents)
       }
@@ -53,7 +54,9 @@ fn load_capture(file: cli.FileOrDash, is_text: Bool) -> Capture {
   }
 
   if not is_text { return capture.from_bytes(bytes) }
-  capture.from_text(bytes) catch e { fail Failure.bad_input("{file.text()}: {e}") }
+  capture.from_text(line_ends.unified(bytes)) catch e {
+    fail Failure.bad_input("{file.text()}: {e}")
+  }
 }
 
 fn run(options: Options) {

@@ -125,6 +125,15 @@ test "bad input is refused with 2, and nothing is listed" with scenarios {
   })
 }
 
+test "a refusal's line is the same with any kind of line break" with scenarios {
+  line_break = each("\n", "\r\n", "\r")
+  with_tool(() => {
+    write_file("odd", ["# odd", "", "01x"].join(line_break))
+    expect run_command("odd demo.txt") == refusal("odd: line 3: expected key = value")
+    expect run_command("demo.bus odd -t") == refusal("odd: line 3, column 3: expected 0 or 1")
+  })
+}
+
 test "a bus file's refusal says what's wrong with it" with scenarios {
   keys = "sync, address_bits, length_bits, max_length, check_bits, check_polynomial, "
     + "check_initial, check_final_xor"
