@@ -31,7 +31,13 @@ claim never uses Stdout except [run, cli.read, cli.report]
 
 fn load_bus(file: cli.File) -> bus.Bus {
   claim if succeeds {
-    any io.Reader.read_all returned contents { result.is_given_by(with_line_feeds(contents)) }
+    any io.reader(path) returned opened {
+      any io.Reader.read_all(input, _) returned contents {
+        path.display() == file.path().display()
+          and identical(input, opened)
+          and result.is_given_by(with_line_feeds(contents))
+      }
+    }
   }
 
   text = io.reader(file.path()).read_all() catch e { fail Failure.bad_input("{e.unquoted()}") }
@@ -40,11 +46,15 @@ fn load_bus(file: cli.File) -> bus.Bus {
 
 fn load_capture(file: cli.FileOrDash, is_text: Bool) -> Capture {
   claim if succeeds {
-    any io.Reader.read_all returned contents {
-      if is_text {
-        result.has_digits(capture.symbols_in(with_line_feeds(contents)))
-      } else {
-        result.has_bytes(contents)
+    any io.reader_or_stdin(path) returned opened {
+      any io.Reader.read_all(input, _) returned contents {
+        identical(path, file.path())
+          and identical(input, opened)
+          and if is_text {
+            result.has_digits(capture.symbols_in(with_line_feeds(contents)))
+          } else {
+            result.has_bytes(contents)
+          }
       }
     }
   }
@@ -76,6 +86,7 @@ fn run(options: Options) {
 
   // Nothing is listed if either file is refused, and lost output is never passed over.
   claim before Stdout.write(_) { load_bus returned _ and load_capture returned _ }
+  claim if load_bus failed _ or load_capture failed _ { fails and io.printed() == "" }
   claim after Stdout.write(_) returned _ { Stdout.flush called }
   claim if succeeds { last Stdout.flush returned :done }
 
@@ -97,6 +108,11 @@ fn report_error(exit_code: u8, message: Str) -> u8 {
 fn main() -> u8 {
   claim before run(options) {
     last cli.read<Options>(_, _, _, _, _) returned given and given == options
+  }
+
+  // Options that are accepted get one scan, and the exit code is 0 just if that succeeded.
+  claim if cli.read<Options>(_, _, _, _, _) returned _ {
+    run.calls.size == 1 and (result == 0) == (run returned _)
   }
 
   claim if run failed _ { result != 0 }
