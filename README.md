@@ -79,9 +79,12 @@ For every capture, bus and number of errors:
   them, and the unexplained bits are all those that aren't in a frame.
 - A capture has its file's bits, in order. A text capture is refused if, and only if, it has
   something other than bits, white space and comments.
-- If a bus file is accepted, it has no unknown or repeated key, each value fits its field, and the
-  polynomial isn't 0. The bus has the file's values, and defaults for the keys that it leaves out.
-- Nothing is listed if either file is refused. The exit code isn't 0 then, or if output was lost.
+- A bus file is accepted if, and only if, it has each required key and no unknown or repeated one,
+  each value fits its field, and the polynomial isn't 0. The bus has the file's values, and defaults
+  for the keys that it leaves out.
+- The files that are read are the ones that were named, and they're scanned once.
+- Nothing is printed on standard output if either file is refused. The exit code isn't 0 then, or if
+  output was lost. Once the options are accepted, it's 0 only if the listing was printed.
 - The steps that it takes to find the frames, gaps and false syncs grow no faster than the capture,
   whatever its damage. That's in Stet's model of steps, and leaves out reading and printing.
 - No index or sum in the tool's own code goes out of range. A count that goes up by one may be left
@@ -95,9 +98,10 @@ say nothing of memory.
 
 - That the bit-at-a-time CRC is the standard one. It's compared with published check values, and
   with long division for generated polynomials of 1 to 32 bits.
-- That every valid bus file is accepted.
-- Parsing the command line, opening the files that it names and starting the scan, the words and
-  line numbers in a refusal, and which exit code each failure gets.
+- Parsing the command line, the words and line numbers in a refusal, and which exit code each
+  failure gets.
+- That a file which the parser would accept does get a listing. The proofs allow the command to
+  refuse it, since it may be unreadable.
 
 The tests also generate buses and damaged traffic, with payloads of up to 300 bytes, and write them
 as bus files and as binary and text captures. They compare all that the command prints with a slow

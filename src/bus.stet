@@ -44,12 +44,26 @@ Invalid is Shown {
 }
 
 pub fn parse(text: [u8]) -> Bus {
+  claim succeeds == is_valid(text)
   claim if succeeds { result.is_given_by(text) }
   claim if succeeds {
     result.max_length < 1 << result.length_bits and result.checker.crc.polynomial != 0
   }
 
   settings = read_settings(text)
+  spec lines = text.parts('\n')
+  prove every key: Key {
+    settings.by_key.has(key) == (line_for(lines, key) is not none)
+  }
+
+  prove every key: Key {
+    if settings.by_key.get(key) is some(setting) and setting.value is some(value) {
+      number_for(lines, key) == Int(value)
+    } else {
+      not has_number(lines, key, 0, 0xffff_ffff)
+    }
+  }
+
   sync_word = settings.required(:sync, 0, u32.max_value())
   address_bits = settings.width(:address_bits)
   length_bits = settings.width(:length_bits)
@@ -80,18 +94,26 @@ pub fn parse(text: [u8]) -> Bus {
   bus
 }
 
-fn largest(width: Width) -> u32 { u32.max_value() >> (32 - width) }
+fn largest(width: Width) -> u32 {
+  claim result == (1 << width) - 1
+
+  u32.max_value() >> (32 - width)
+}
 
 // The value is none if it isn't a number that fits in 32 bits.
 type Setting { line: Int, value: u32? }
 type Settings { by_key: Map<Key, Setting> }
 
-// The map has just the keys on these lines, and any value in it is its line's number.
+// The map has just the keys on these lines, each with its line's number if that fits.
 spec fn are_settings_of(by_key: Map<Key, Setting>, lines: [List<u8>]) -> Bool {
   has_distinct_keys(lines) and every key: Key {
     if line_for(lines, key) is some(at) {
       by_key.get(key) is some(setting)
-        and if setting.value is some(value) { number_on(lines[at]) == Int(value) }
+        and if setting.value is some(value) {
+          number_on(lines[at]) == Int(value)
+        } else {
+          not (number_on(lines[at]) is some(number) and 0 <= number <= u32.max_value())
+        }
     } else {
       not by_key.has(key)
     }
@@ -100,6 +122,7 @@ spec fn are_settings_of(by_key: Map<Key, Setting>, lines: [List<u8>]) -> Bool {
 
 fn read_settings(text: [u8]) -> Settings {
   claim if succeeds { are_settings_of(result.by_key, text.parts('\n')) }
+  claim if fails { not is_valid(text) }
 
   spec lines = text.parts('\n')
   var by_key = Map<Key, Setting>(), line = 0
@@ -111,15 +134,51 @@ fn read_settings(text: [u8]) -> Settings {
     (content, _) = whole_line.cut('#')
     if content.trim().is_empty() { continue }
 
+    prove lines[line - 1] == whole_line and not is_blank(whole_line)
+    prove if content.cut('=').1 is none { not is_valid(text) } by {
+      line_needs_a_number(text, line - 1)
+    }
+
     (name, some(value)) = content.cut('=') else fail Invalid.not_a_setting(line)
+    prove if has_distinct_keys(lines) {
+      any other: Key { names(lines[line - 1], other) }
+    }
+
+    prove every other: Key { names(lines[line - 1], other) == (name.trim() == other.name) }
     key = Key.all.first_where(known => name.trim() == known.name)
       else fail Invalid.unknown_key(line)
     prove every other: Key { names(whole_line, other) == (other == key) }
+    prove if by_key.has(key) { not has_distinct_keys(lines) } by {
+      prove lines[..line - 1].count(each => not is_blank(each) and names(each, key)) >= 1
+      prove lines[..line].count(each => not is_blank(each) and names(each, key)) >= 2
+      prove lines.count(each => not is_blank(each) and names(each, key)) >= 2
+    }
+
     if by_key.has(key) { fail Invalid.repeated(line, key) }
     by_key[key] = Setting { line, value: parse_number(value.trim()) }
   }
 
   Settings { by_key }
+}
+
+// A line that isn't blank is the only one for its key, so that key would have no number.
+proof fn line_needs_a_number(text: [u8], at: Int) {
+  require 0 <= at < text.parts('\n').size and not is_blank(text.parts('\n')[at])
+  claim if is_valid(text) { number_on(text.parts('\n')[at]) is not none }
+
+  lines = text.parts('\n')
+  prove every key: Key {
+    if has_distinct_keys(lines) and names(lines[at], key) { line_for(lines, key) == at }
+  } by {
+    prove lines[..at + 1].count(line => not is_blank(line) and names(line, key))
+      <= lines.count(line => not is_blank(line) and names(line, key))
+  }
+
+  prove every key: Key {
+    if is_valid(text) and line_for(lines, key) is not none { number_for(lines, key) is not none }
+  } by {
+    cases key
+  }
 }
 
 fn parse_number(text: [u8]) -> u32? {

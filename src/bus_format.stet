@@ -56,3 +56,31 @@ pub spec fn Bus.is_given_by(self, text: [u8]) -> Bool {
       == if line_for(lines, key) is some(at) { number_on(lines[at]) } else { @default_of(key) }
   }
 }
+
+// The limits are written out here, so that they don't come from the parser's types.
+spec fn is_valid(text: [u8]) -> Bool {
+  lines = text.parts('\n')
+  has_distinct_keys(lines)
+    and has_number(lines, :sync, 0, 0xffff_ffff)
+    and has_number(lines, :address_bits, 1, 32)
+    and number_for(lines, :length_bits) is some(length_bits)
+    and 1 <= length_bits <= 32
+    and may_have_number(lines, :max_length, (1 << length_bits) - 1)
+    and number_for(lines, :check_bits) is some(check_bits)
+    and 1 <= check_bits <= 32
+    and has_number(lines, :check_polynomial, 1, (1 << check_bits) - 1)
+    and may_have_number(lines, :check_initial, (1 << check_bits) - 1)
+    and may_have_number(lines, :check_final_xor, (1 << check_bits) - 1)
+}
+
+spec fn number_for(lines: [List<u8>], key: Key) -> Int? {
+  number_on(lines[try line_for(lines, key)])
+}
+
+spec fn has_number(lines: [List<u8>], key: Key, low: Int, high: Int) -> Bool {
+  number_for(lines, key) is some(number) and low <= number <= high
+}
+
+spec fn may_have_number(lines: [List<u8>], key: Key, high: Int) -> Bool {
+  line_for(lines, key) is none or has_number(lines, key, 0, high)
+}
