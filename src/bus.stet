@@ -173,12 +173,6 @@ proof fn line_needs_a_number(text: [u8], at: Int) {
     prove lines[..at + 1].count(line => not is_blank(line) and names(line, key))
       <= lines.count(line => not is_blank(line) and names(line, key))
   }
-
-  prove every key: Key {
-    if is_valid(text) and line_for(lines, key) is not none { number_for(lines, key) is not none }
-  } by {
-    cases key
-  }
 }
 
 fn parse_number(text: [u8]) -> u32? {

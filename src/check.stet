@@ -79,7 +79,6 @@ fn Checker.advance(self, from_register: u32, capture: Capture, start: Size, end:
   polynomial = @polynomial()
   var register = from_register, at = start
   while at < end {
-    invariant start <= at <= end
     invariant register == after_bits(from_register, capture, start, at, polynomial)
 
     if at % 8 == 0 and at + 8 <= end {

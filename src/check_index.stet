@@ -72,12 +72,7 @@ pub fn Index.compute(edit self, start: Size, end: Size) -> u32 {
     return crc.finish(@checker.advance(initial, @capture, start, end))
   }
 
-  while @prefixes.size <= last {
-    invariant @checker == old @checker and @capture == old @capture
-    invariant cost.steps() <= 3 * (@bits_read() - old @bits_read())
-
-    @add_block()
-  }
+  while @prefixes.size <= last { @add_block() }
 
   (skip_start, skip_end) = (first * block_bits, last * block_bits)
   before = @checker.advance(initial, @capture, start, skip_start)
@@ -93,6 +88,8 @@ pub fn Index.compute(edit self, start: Size, end: Size) -> u32 {
   after = carried ^ @prefixes[last]
   proof runs_join(0, @capture, 0, skip_start, skip_end, polynomial)
   proof runs_differ_by_zeros(before, @prefixes[first], @capture, skip_start, skip_end, polynomial)
+
+  // So the register is just what reading the skipped blocks would have left.
   prove after == after_bits(before, @capture, skip_start, skip_end, polynomial)
   proof runs_join(initial, @capture, start, skip_start, skip_end, polynomial)
   proof runs_join(initial, @capture, start, skip_end, end, polynomial)

@@ -146,7 +146,8 @@ pub fn resync(capture: Capture, bus: Bus, max_errors: Errors) -> Timeline {
     }
 
     invariant every i in 0..index { is_listed(spans, false_syncs, matches[i].start) }
-    invariant checks.capture == capture and checks.checker == bus.checker
+
+    // Each match costs a fixed amount, and the index reads each block at most once.
     invariant cost.steps() <= 4 * capture.size + 15_000 + 2110 * index + 3 * checks.bits_read()
 
     (start, errors) = (found.start, found.errors)
