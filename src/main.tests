@@ -2,7 +2,7 @@
 import server/scenarios { CommandResult, run_command, start_command, write_file }
 import ./model_listing { model_listing }
 import ./sender { demo_bus, frame_digits, packed }
-import ./traffic { Piece, any_bus, any_bus_file, any_max_errors, any_text_file, any_traffic }
+import ./traffic { Pieces, any_bus, any_bus_file, any_max_errors, any_text_file, any_traffic }
 
 const demo_bus_file: [u8] = embed "../examples/demo.bus"
 const demo_capture: [u8] = embed "../examples/demo.txt"
@@ -80,7 +80,7 @@ test "the reasons that the demo doesn't show" with scenarios {
 type Form = binary | text
 
 test "damaged traffic, read from files, is listed as the model lists it" (
-  pieces: List<Piece>,
+  pieces: Pieces,
   form: Form,
   is_piped: Bool,
 ) with scenarios {

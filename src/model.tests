@@ -5,7 +5,7 @@ import ./capture { from_text }
 import ./frame { Frame, Verdict }
 import ./sender { check_digits, digits, frame_digits, number }
 import ./timeline { FalseSync, Timeline, resync }
-import ./traffic { Piece, any_bus, any_max_errors, any_traffic }
+import ./traffic { Pieces, any_bus, any_max_errors, any_traffic }
 
 fn model_verdict(text: Str, on: Bus, start: Int, sync_errors: Int) -> Verdict {
   rest = text[start + 32..]
@@ -58,7 +58,7 @@ pub fn model(text: Str, on: Bus, max_errors: Int) -> Timeline {
   expected
 }
 
-test "damaged traffic gives the model's timeline" (pieces: List<Piece>) {
+test "damaged traffic gives the model's timeline" (pieces: Pieces) {
   on = any_bus()
   text = any_traffic(pieces, on)
   max_errors = any_max_errors()

@@ -27,6 +27,9 @@ pub fn any_bus() -> Bus {
 
 pub type Piece = intact | flipped_bit | dropped_bit | cut_short | nested | noise
 
+// The model's time can grow with the square of the traffic. test/large.sh has long captures.
+pub type Pieces = List<Piece> where it.size <= 60
+
 // A frame with as much of the payload as its length field can count. That may be over max_length.
 fn frame_with(payload: [u8], on: Bus) -> Text {
   frame_digits(on, any_bits(on.address_bits), payload.first_items((1 << on.length_bits) - 1))
