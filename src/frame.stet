@@ -12,7 +12,7 @@ pub data Frame {
   sync_errors: Errors,
   address: u32,
   length: u32,  // in bytes
-}
+} where start + 8 * Int(length) < end
 
 // Why a sync match doesn't begin a frame. Of several that apply, the first is given.
 pub type Fault =
@@ -123,6 +123,7 @@ inline fn header_field(header: u64, offset: Int, width: Width) -> u32 {
 }
 
 pub fn Frame.payload(self, capture: Capture, bus: Bus) -> List<u8> {
+  require @end <= capture.size
   claim result.size == @length
   claim every index, byte in result {
     byte == capture.field(payload_start_at(bus, @start) + 8 * index, 8)

@@ -68,6 +68,7 @@ fn row(width: Size, offset: Str, bits: Str, what: Str) -> Text {
 }
 
 fn span_row(span: Span, width: Size, capture: Capture, bus: Bus) -> Text {
+  require span.end() <= capture.size
   claim result == span_line(span, width, capture, bus)
 
   what = match span {
@@ -86,6 +87,7 @@ fn false_sync_row(rejected: FalseSync, width: Size, bus: Bus) -> Text {
 }
 
 fn describe_frame(found: Frame, capture: Capture, bus: Bus) -> Text {
+  require found.end <= capture.size
   claim result == frame_words(found, capture, bus)
 
   address = hex(found.address, bus.address_bits)
