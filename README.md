@@ -100,8 +100,8 @@ say nothing of memory.
   with long division for generated polynomials of 1 to 32 bits.
 - Parsing the command line, the words and line numbers in a refusal, and which exit code each
   failure gets.
-- That a file which the parser would accept does get a listing. The proofs allow the command to
-  refuse it, since it may be unreadable.
+- That the command doesn't refuse valid files for some other reason. The proofs allow that, since a
+  file may be unreadable.
 
 The tests also generate buses and damaged traffic, with payloads of up to 300 bytes, and write them
 as bus files and as binary and text captures. They compare all that the command prints with a slow
@@ -109,4 +109,5 @@ model's listing. Scripts check every row that the built program prints for 64 Mi
 damaged lengths of 8 MiB, for a frame of 16 MiB, and at offsets past 2^32.
 
 No proof says that a frame was really sent: noise passes a check field of n bits about once in 2^n
-tries.
+tries. A damaged length that passes displaces the frames that it reaches over, so set `max_length`
+if the check field is narrow.
