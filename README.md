@@ -85,19 +85,18 @@ For every capture, bus and number of errors:
 - The files that are read are the ones that were named, and they're scanned once.
 - Nothing is printed on standard output if either file is refused. The exit code isn't 0 then, or if
   output was lost. Once the options are accepted, it's 0 only if the listing was printed.
-- The steps that it takes to find the frames, gaps and false syncs grow no faster than the capture,
-  whatever its damage. That's in Stet's model of steps, and leaves out reading and printing.
 - No index or sum in the tool's own code goes out of range. A count that goes up by one may be left
   to a check at run time.
 
 The proofs start at the options that the command line was parsed into, and at the bytes that were
 read. They end where the listing is handed to standard output. They're about runs that finish, and
-say nothing of memory.
+say nothing of time or memory.
 
 ## What's only tested
 
 - That the bit-at-a-time CRC is the standard one. It's compared with published check values, and
   with long division for generated polynomials of 1 to 32 bits.
+- That damage doesn't slow a scan down. Scripts put a time limit on captures with many long lengths.
 - Parsing the command line, the words and line numbers in a refusal, and which exit code each
   failure gets.
 - That the command doesn't refuse valid files for some other reason. The proofs allow that, since a

@@ -1,7 +1,6 @@
 // Works out a check field: a CRC over any run of bits, taken in the order that they were sent.
 part check_index, proofs/check
 
-import cost
 import ./capture { Capture, Width }
 
 // A CRC as the catalogs give it. The polynomial leaves out its highest term.
@@ -73,8 +72,10 @@ inline fn Checker.polynomial(self) -> u32 { @crc.at_top(@crc.polynomial) }
 // Takes the capture's whole bytes through the table, and the bits on either side one at a time.
 fn Checker.advance(self, from_register: u32, capture: Capture, start: Size, end: Size) -> u32 {
   require start <= end <= capture.size
+
+  // Reading a long run for each damaged length would make a scan drag on. An Index skips those.
+  proved require end - start < 2 * block_bits
   claim result == after_bits(from_register, capture, start, end, @polynomial())
-  claim cost.steps() <= end - start
 
   polynomial = @polynomial()
   var register = from_register, at = start

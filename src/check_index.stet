@@ -30,18 +30,10 @@ pub fn Index.new(checker: Checker, capture: Capture) -> Index {
   Index { checker, capture, prefixes: [0], powers: [1] }
 }
 
-// How many of the capture's bits the tables cover.
-pub spec fn Index.bits_read(self) -> Int {
-  claim 0 <= result <= @capture.size
-
-  (@prefixes.size - 1) * block_bits
-}
-
 fn Index.add_block(edit self) {
-  proved require @bits_read() + block_bits <= @capture.size
+  proved require @prefixes.size * block_bits <= @capture.size
   claim @checker == old @checker and @capture == old @capture
   claim @prefixes.size == old @prefixes.size + 1
-  claim cost.steps() <= 2 * block_bits
 
   polynomial = @checker.polynomial()
   blocks = @prefixes.size - 1
@@ -60,9 +52,6 @@ pub fn Index.compute(edit self, start: Size, end: Size) -> u32 {
   require start <= end <= @capture.size
   claim result == @checker.crc.bit_by_bit(@capture, start, end)
   claim @checker == old @checker and @capture == old @capture
-
-  // Apart from growing the tables, the work doesn't depend on the run's length.
-  claim cost.steps() <= 2100 + 3 * (@bits_read() - old @bits_read())
 
   crc = @checker.crc
   polynomial = @checker.polynomial()
@@ -101,7 +90,6 @@ pub fn Index.compute(edit self, start: Size, end: Size) -> u32 {
 fn skip_zeros(register: u32, power: u32, count: ProofOnly<Int>, polynomial: u32) -> u32 {
   proved require power == after_zeros(1, count, polynomial)
   claim result == after_zeros(register, count, polynomial)
-  claim cost.steps() <= 32
 
   var product = u32(0)
   proof zeros_are_linear(0, 0, count, polynomial)

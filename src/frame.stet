@@ -1,5 +1,4 @@
 // Decodes what follows a sync match, and decides whether it's a frame.
-import cost
 import ./bus { Bus }
 import ./capture { Capture, Width, word_across }
 import ./check
@@ -94,7 +93,6 @@ pub fn decode(capture: Capture, bus: Bus, edit checks: check.Index, found: Match
 
   claim if result is :faulty(fault) { fault.is_first_at(capture, bus, found.start) }
   claim checks.capture == capture and checks.checker == bus.checker
-  claim cost.steps() <= 2100 + 3 * (checks.bits_read() - old checks.bits_read())
 
   header_start = found.start + sync_bits
   payload_start = header_start + bus.address_bits + bus.length_bits

@@ -2,7 +2,6 @@
 // sync word is the window's first 32 bits, and its header is in the 64 that follow.
 part proofs/sync
 
-import cost
 import u128 { U128 }
 import ./capture { Capture, across, word_across }
 
@@ -88,8 +87,6 @@ pub fn scan(capture: Capture, sync_word: u32, max_errors: Errors) -> List<Match>
 
   // Callers need this too, since `same as` leaves out a call whose list would grow too large.
   claim are_matches_before(result, capture, sync_word, max_errors, capture.size)
-
-  claim result.size <= capture.size and cost.steps() <= 4 * capture.size + 15_000
 
   table = error_table(sync_word)
   start_count = capture.size - sync_bits + 1

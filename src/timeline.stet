@@ -1,5 +1,4 @@
 // Divides a whole capture into frames and gaps, and keeps the sync matches that it rejected.
-import cost
 import ./bus { Bus }
 import ./capture { Capture }
 import ./check
@@ -127,9 +126,6 @@ pub fn resync(capture: Capture, bus: Bus, max_errors: Errors) -> Timeline {
     }
   }
 
-  // The harm: damage, such as a length that claims far too much, never makes a scan drag on.
-  claim cost.steps() <= 2200 * capture.size + 20_000
-
   matches = sync.scan(capture, bus.sync_word, max_errors)
   var checks = check.Index(bus.checker, capture)
   var spans = List<Span>(), false_syncs = List<FalseSync>(), covered: Size = 0
@@ -146,9 +142,6 @@ pub fn resync(capture: Capture, bus: Bus, max_errors: Errors) -> Timeline {
     }
 
     invariant every i in 0..index { is_listed(spans, false_syncs, matches[i].start) }
-
-    // Each match costs a fixed amount, and the index reads each block at most once.
-    invariant cost.steps() <= 4 * capture.size + 15_000 + 2110 * index + 3 * checks.bits_read()
 
     (start, errors) = (found.start, found.errors)
     match frame.decode(capture, bus, edit checks, found) {

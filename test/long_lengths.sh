@@ -1,0 +1,23 @@
+#!/bin/sh
+# A scan takes time in proportion to its capture, whatever lengths its false syncs claim. Here the
+# bus idles on its sync word, so every other bit begins a match that claims a long payload. Each scan
+# takes about a second, and would take minutes if it read those payloads.
+set -eu
+
+head -c 400000 /dev/zero | tr '\000' '\252' > capture
+
+for length_bits in 14 16 18; do
+  cat > bus <<END
+sync = 0xaaaaaaaa
+address_bits = 8
+length_bits = $length_bits
+check_bits = 16
+check_polynomial = 0x1021
+check_initial = 0xffff
+END
+
+  timeout 30 "$PROGRAM" bus capture > out || { echo "$length_bits bits: ended with $?"; exit 1; }
+  totals=$(tail -n 1 out)
+  [ "$totals" = '0 frames, 1 gap, 1,599,985 false syncs; unexplained bits: 3,200,000 of 3,200,000' ] ||
+    { echo "$length_bits bits: $totals"; exit 1; }
+done
