@@ -24,7 +24,13 @@ offset    bits  what
 ```
 
 Offsets count bits from 0, and payloads are in hex. A false sync is listed under the gap or the
-frame that it starts in.
+frame that it starts in. If it verifies but starts inside an earlier frame, it's *displaced*, and its
+row still shows what it says. A payload of more than 256 bytes is shown there as its first 256 and
+`...`.
+
+```text
+false sync  sync errors 0, verifies but overlaps the frame above: address 0x13, length 2, payload 6f6b
+```
 
 ## Usage
 

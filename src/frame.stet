@@ -27,6 +27,10 @@ pub spec fn payload_start_at(bus: Bus, start: Size) -> Int {
   start + sync_bits + bus.address_bits + bus.length_bits
 }
 
+pub spec fn address_at(capture: Capture, bus: Bus, start: Size) -> Int {
+  capture.field(start + sync_bits, bus.address_bits)
+}
+
 pub spec fn length_at(capture: Capture, bus: Bus, start: Size) -> Int {
   capture.field(start + sync_bits + bus.address_bits, bus.length_bits)
 }
@@ -60,7 +64,7 @@ pub spec fn verifies(capture: Capture, bus: Bus, start: Size) -> Bool {
 pub spec fn Frame.is_read_from(self, capture: Capture, bus: Bus) -> Bool {
   @end == end_at(capture, bus, @start)
     and @sync_errors == sync.errors_at(capture, bus.sync_word, @start)
-    and @address == capture.field(@start + sync_bits, bus.address_bits)
+    and @address == address_at(capture, bus, @start)
     and @length == length_at(capture, bus, @start)
 }
 
@@ -120,13 +124,14 @@ inline fn header_field(header: u64, offset: Int, width: Width) -> u32 {
   u32.wrap(header >> (32 - offset)) >> (32 - width)
 }
 
-pub fn Frame.payload(self, capture: Capture, bus: Bus) -> List<u8> {
-  require @end <= capture.size
-  claim result.size == @length
+// Returns the first `count` bytes of the payload of a frame at `start`.
+pub fn payload_at(capture: Capture, bus: Bus, start: Size, count: u32) -> List<u8> {
+  require start + 8 * Int(count) <= capture.size
+  claim result.size == count
   claim every index, byte in result {
-    byte == capture.field(payload_start_at(bus, @start) + 8 * index, 8)
+    byte == capture.field(payload_start_at(bus, start) + 8 * index, 8)
   }
 
-  payload_start = @start + sync_bits + bus.address_bits + bus.length_bits
-  List.filled_by(@length, index => u8(capture.field(payload_start + 8 * index, 8)))
+  payload_start = start + sync_bits + bus.address_bits + bus.length_bits
+  List.filled_by(count, index => u8(capture.field(payload_start + 8 * index, 8)))
 }

@@ -13,7 +13,7 @@ test "a frame is decoded at any offset" {
   text = "1".repeat(start) + frame_digits(demo_bus(), 0x55, "Hi")
   frame = Frame { start, end: start + 77, sync_errors: 0, address: 0x55, length: 2 }
   expect decode_first(text, demo_bus()) == :verified(frame)
-  expect frame.payload(from_text(text), demo_bus()) == "Hi".bytes
+  expect payload_at(from_text(text), demo_bus(), start, 2) == "Hi".bytes
 }
 
 test "the narrowest and the widest fields" {

@@ -6,13 +6,17 @@ import io
 import system { Stdout }
 import ./bus { Bus }
 import ./capture { Capture, Width }
-import ./frame { Frame, payload_start_at }
-import ./timeline { FalseSync, Reason, Span, Timeline, in_order, tile }
+import ./frame { Frame, payload_at, payload_start_at }
+import ./timeline { FalseSync, Span, Timeline, in_order, tile }
+
+// Displaced frames can be many and can share bits, so whole payloads could dwarf the capture.
+const max_displaced_bytes = 256
 
 // Each false sync comes after the frame or the gap that it starts in. The caller has to flush the
 // output, to learn whether any was lost.
 pub fn print(timeline: Timeline, capture: Capture, bus: Bus) {
   proved require tile(timeline.spans, capture.size) and in_order(timeline.false_syncs)
+  proved require every rejected in timeline.false_syncs { rejected.fits(capture) }
   claim io.printed() == text_of(timeline, capture, bus)
 
   width = max("{capture.size}".size, "offset".size)
@@ -39,7 +43,7 @@ pub fn print(timeline: Timeline, capture: Capture, bus: Bus) {
           + sections(timeline.spans[..index], timeline.false_syncs, capture, bus)
           + section(span, timeline.false_syncs[first..listed], capture, bus)
 
-      Stdout.write(false_sync_row(rejected, width, bus))
+      Stdout.write(false_sync_row(rejected, width, capture, bus))
       listed += 1
     }
 
@@ -79,10 +83,11 @@ fn span_row(span: Span, width: Size, capture: Capture, bus: Bus) -> Text {
   row(width, "{span.start()}", "{span.end() - span.start()}", what)
 }
 
-fn false_sync_row(rejected: FalseSync, width: Size, bus: Bus) -> Text {
-  claim result == false_sync_line(rejected, width, bus)
+fn false_sync_row(rejected: FalseSync, width: Size, capture: Capture, bus: Bus) -> Text {
+  proved require rejected.fits(capture)
+  claim result == false_sync_line(rejected, width, capture, bus)
 
-  why = describe_reason(rejected.reason, bus)
+  why = describe_reason(rejected, capture, bus)
   row(width, "{rejected.start}", "-", "false sync  sync errors {rejected.errors}, {why}")
 }
 
@@ -90,23 +95,32 @@ fn describe_frame(found: Frame, capture: Capture, bus: Bus) -> Text {
   require found.end <= capture.size
   claim result == frame_words(found, capture, bus)
 
-  address = hex(found.address, bus.address_bits)
-  header = "sync errors {found.sync_errors}, address {address}, length {found.length}"
-  if found.length == 0 { return header }
-  "{header}, payload {codec.hex(found.payload(capture, bus))}"
+  payload = payload_at(capture, bus, found.start, found.length)
+  "sync errors {found.sync_errors}, {describe_contents(found.address, found.length, payload, bus)}"
 }
 
-fn describe_reason(reason: Reason, bus: Bus) -> Text {
-  claim result == reason_words(reason, bus)
+// `shown` is the payload, or just its first bytes.
+fn describe_contents(address: u32, length: u32, shown: [u8], bus: Bus) -> Text {
+  header = "address {hex(address, bus.address_bits)}, length {length}"
+  if length == 0 { return header }
+  "{header}, payload {codec.hex(shown)}{if shown.size < length { "..." } else { "" }}"
+}
+
+fn describe_reason(rejected: FalseSync, capture: Capture, bus: Bus) -> Text {
+  proved require rejected.fits(capture)
+  claim result == reason_words(rejected, capture, bus)
 
   check_bits = bus.checker.crc.width
-  match reason {
+  match rejected.reason {
     :faulty(:header_cut_short) => "header runs past the end of the capture"
     :faulty(:too_long(length)) => "length {length} is over the bus's limit of {bus.max_length}"
     :faulty(:body_cut_short(length)) => "length {length} runs past the end of the capture"
     :faulty(:bad_check(recorded, computed)) =>
       "check field is {hex(recorded, check_bits)} but should be {hex(computed, check_bits)}"
-    :overlaps => "verifies but overlaps the frame above"
+    :overlaps(address, length) => {
+      shown = payload_at(capture, bus, rejected.start, min(length, max_displaced_bytes))
+      "verifies but overlaps the frame above: {describe_contents(address, length, shown, bus)}"
+    }
   }
 }
 

@@ -20,7 +20,7 @@ spec fn starting_in(span: Span, false_syncs: [FalseSync]) -> [FalseSync] {
 
 spec fn section(span: Span, inside: [FalseSync], capture: Capture, bus: Bus) -> [u8] {
   span_line(span, width_for(capture), capture, bus)
-    + inside.flat_map(rejected => false_sync_line(rejected, width_for(capture), bus))
+    + inside.flat_map(rejected => false_sync_line(rejected, width_for(capture), capture, bus))
 }
 
 spec fn width_for(capture: Capture) -> Int { max(signed_decimal(capture.size).size, 6) }
@@ -41,28 +41,37 @@ spec fn span_line(span: Span, width: Int, capture: Capture, bus: Bus) -> [u8] {
   }
 }
 
-spec fn false_sync_line(rejected: FalseSync, width: Int, bus: Bus) -> [u8] {
+spec fn false_sync_line(rejected: FalseSync, width: Int, capture: Capture, bus: Bus) -> [u8] {
   what = "false sync  sync errors "
     + signed_decimal(rejected.errors)
     + ", "
-    + reason_words(rejected.reason, bus)
+    + reason_words(rejected, capture, bus)
   columns(width, signed_decimal(rejected.start), "-", what)
 }
 
 spec fn frame_words(found: Frame, capture: Capture, bus: Bus) -> [u8] {
-  payload = range_list(0, found.length)
-    .map(index => u8(capture.field(payload_start_at(bus, found.start) + 8 * index, 8)))
   "sync errors "
     + signed_decimal(found.sync_errors)
     + ", address "
     + hex_field(found.address, bus.address_bits)
     + ", length "
     + signed_decimal(found.length)
-    + if found.length == 0 { "" } else { ", payload " + codec.hex_of(payload) }
+    + if found.length == 0 {
+      ""
+    } else {
+      ", payload " + payload_digits(found.start, found.length, capture, bus)
+    }
 }
 
-spec fn reason_words(reason: Reason, bus: Bus) -> [u8] {
-  match reason {
+// The first `count` bytes of the payload of a frame at `start`, in hex.
+spec fn payload_digits(start: Size, count: u32, capture: Capture, bus: Bus) -> [u8] {
+  payload = range_list(0, count)
+    .map(index => u8(capture.field(payload_start_at(bus, start) + 8 * index, 8)))
+  codec.hex_of(payload)
+}
+
+spec fn reason_words(rejected: FalseSync, capture: Capture, bus: Bus) -> [u8] {
+  match rejected.reason {
     :faulty(:header_cut_short) => "header runs past the end of the capture"
     :faulty(:too_long(length)) => "length "
       + signed_decimal(length)
@@ -74,7 +83,17 @@ spec fn reason_words(reason: Reason, bus: Bus) -> [u8] {
       + hex_field(recorded, bus.checker.crc.width)
       + " but should be "
       + hex_field(computed, bus.checker.crc.width)
-    :overlaps => "verifies but overlaps the frame above"
+    :overlaps(address, length) => "verifies but overlaps the frame above: address "
+      + hex_field(address, bus.address_bits)
+      + ", length "
+      + signed_decimal(length)
+      + if length == 0 {
+        ""
+      } else if length <= 256 {
+        ", payload " + payload_digits(rejected.start, length, capture, bus)
+      } else {
+        ", payload " + payload_digits(rejected.start, 256, capture, bus) + "..."
+      }
   }
 }
 

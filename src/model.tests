@@ -2,7 +2,7 @@
 // on digits and shares no code with the scan, the decoder or the CRC.
 import ./bus { Bus }
 import ./capture { from_text }
-import ./frame { Frame, Verdict }
+import ./frame { Frame, Verdict, payload_at }
 import ./sender { check_digits, digits, frame_digits, number }
 import ./timeline { FalseSync, Timeline, resync }
 import ./traffic { Pieces, any_bus, any_max_errors, any_traffic }
@@ -36,8 +36,11 @@ pub fn model(text: Str, on: Bus, max_errors: Int) -> Timeline {
       match model_verdict(text, on, start, errors) {
         :faulty(fault) =>
           expected.false_syncs.push(FalseSync { start, errors, reason: :faulty(fault) })
-        :verified(_) if is_taken[start] =>
-          expected.false_syncs.push(FalseSync { start, errors, reason: :overlaps })
+        :verified(found) if is_taken[start] => expected.false_syncs.push(FalseSync {
+          start,
+          errors,
+          reason: :overlaps(found.address, found.length),
+        })
         :verified(found) => {
           expected.spans.push(:frame(found))
           is_taken[start..found.end].fill(true)
@@ -68,7 +71,7 @@ test "damaged traffic gives the model's timeline" (pieces: Pieces) {
 
   for span in found.spans {
     :frame(one) = span else continue
-    payload = one.payload(capture, on)
+    payload = payload_at(capture, on, one.start, one.length)
     expect frame_digits(on, one.address, payload)[32..] == text[one.start + 32..one.end]
   }
 }

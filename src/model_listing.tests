@@ -3,7 +3,7 @@
 import ./bus { Bus }
 import ./model { model }
 import ./sender { digits, number }
-import ./timeline { Reason, Span }
+import ./timeline { FalseSync, Span }
 
 fn hex_digits(bits: Str) -> Text {
   padded = bits.pad_start(bits.size.round_up(4), '0')
@@ -29,8 +29,19 @@ fn span_words(span: Span, text: Str, on: Bus) -> Text {
     + if payload.is_empty() { "" } else { ", payload {payload}" }
 }
 
-fn reason_words(reason: Reason, on: Bus) -> Text {
-  :faulty(fault) = reason else return "verifies but overlaps the frame above"
+// `rest` is all that follows the sync word.
+fn displaced_words(rest: Str, on: Bus) -> Text {
+  header_bits = on.address_bits + on.length_bits
+  address = hex_digits(rest[..on.address_bits])
+  length = Int(number(rest[on.address_bits..header_bits]))
+  "verifies but overlaps the frame above: address 0x{address}, length {length}"
+    + (if length == 0 { "" } else { ", payload " })
+    + hex_digits(rest[header_bits..header_bits + 8 * min(length, 256)])
+    + if length > 256 { "..." } else { "" }
+}
+
+fn reason_words(rejected: FalseSync, text: Str, on: Bus) -> Text {
+  :faulty(fault) = rejected.reason else return displaced_words(text[rejected.start + 32..], on)
   match fault {
     :header_cut_short => "header runs past the end of the capture"
     :too_long(length) => "length {length} is over the bus's limit of {on.max_length}"
@@ -53,7 +64,7 @@ pub fn model_listing(text: Str, on: Bus, max_errors: Int) -> Text {
     }
 
     if false_syncs.get(offset) is some(rejected) {
-      why = reason_words(rejected.reason, on)
+      why = reason_words(rejected, text, on)
       rows.push(("{offset}", "-", "false sync  sync errors {rejected.errors}, {why}"))
     }
   }

@@ -2,7 +2,7 @@
 import ./bus { Bus }
 import ./capture { Capture }
 import ./check
-import ./frame { Fault, Frame, verifies }
+import ./frame { Fault, Frame, address_at, length_at, verifies }
 import ./sync { Errors, errors_at, is_match }
 
 pub type Span = frame(Frame) | gap(start: Size, end: Size)
@@ -22,7 +22,7 @@ pub fn Span.end(self) -> Size {
 }
 
 // `overlaps` means that its check field verifies, but that it starts inside an earlier frame.
-pub type Reason = faulty(Fault) | overlaps
+pub type Reason = faulty(Fault) | overlaps(address: u32, length: u32)
 pub data FalseSync { start: Size, errors: Errors, reason: Reason }
 
 // Both lists are in order of offset.
@@ -76,7 +76,31 @@ pub spec fn FalseSync.is_justified(
     and match @reason {
       :faulty(fault) =>
         fault.is_first_at(capture, bus, @start) and not verifies(capture, bus, @start)
-      :overlaps => verifies(capture, bus, @start) and has_frame_around(spans, @start)
+      :overlaps(address, length) => verifies(capture, bus, @start)
+        and has_frame_around(spans, @start)
+        and address == address_at(capture, bus, @start)
+        and length == length_at(capture, bus, @start)
+    }
+}
+
+// A displaced frame's payload is no longer than what's left of the capture.
+pub spec fn FalseSync.fits(self, capture: Capture) -> Bool {
+  if @reason is :overlaps(_, length) { @start + 8 * length <= capture.size }
+}
+
+// There's a frame or a displaced frame at `start`, and it has this address and this length.
+spec fn Timeline.tells(self, start: Int, address: Int, length: Int) -> Bool {
+  (any span in @spans {
+    span is :frame(found)
+      and found.start == start
+      and found.address == address
+      and found.length == length
+  })
+    or any rejected in @false_syncs {
+      rejected.start == start
+        and rejected.reason is :overlaps(its_address, its_length)
+        and its_address == address
+        and its_length == length
     }
 }
 
@@ -107,6 +131,7 @@ pub fn resync(capture: Capture, bus: Bus, max_errors: Errors) -> Timeline {
   }
 
   claim in_order(result.false_syncs)
+  claim every rejected in result.false_syncs { rejected.fits(capture) }
 
   // The harm: a match is never shown as both a frame and a false sync.
   claim every rejected in result.false_syncs { not has_frame_at(result.spans, rejected.start) }
@@ -114,7 +139,7 @@ pub fn resync(capture: Capture, bus: Bus, max_errors: Errors) -> Timeline {
   // A false sync has one span to be listed under, and that's a frame if it's said to overlap one.
   claim every rejected in result.false_syncs {
     result.spans.count(span => span.covers(rejected.start)) == 1
-      and if rejected.reason is :overlaps {
+      and if rejected.reason is :overlaps(_, _) {
         any span in result.spans { span is :frame(_) and span.covers(rejected.start) }
       }
   }
@@ -123,6 +148,13 @@ pub fn resync(capture: Capture, bus: Bus, max_errors: Errors) -> Timeline {
   claim every start in 0..capture.size {
     if is_match(capture, bus.sync_word, max_errors, start) and verifies(capture, bus, start) {
       has_frame_at(result.spans, start) or has_frame_around(result.spans, start)
+    }
+  }
+
+  // The harm: what an intact frame says is never kept from the user, even if it's displaced.
+  claim every start in 0..capture.size {
+    if is_match(capture, bus.sync_word, max_errors, start) and verifies(capture, bus, start) {
+      result.tells(start, address_at(capture, bus, start), length_at(capture, bus, start))
     }
   }
 
@@ -147,8 +179,10 @@ pub fn resync(capture: Capture, bus: Bus, max_errors: Errors) -> Timeline {
     match frame.decode(capture, bus, edit checks, found) {
       // Its length can't be trusted, so the bits that it lays claim to are still searched.
       :faulty(fault) => false_syncs.push(FalseSync { start, errors, reason: :faulty(fault) })
-      :verified(_) if start < covered =>
-        false_syncs.push(FalseSync { start, errors, reason: :overlaps })
+      :verified(displaced) if start < covered => {
+        reason = Reason.overlaps(displaced.address, displaced.length)
+        false_syncs.push(FalseSync { start, errors, reason })
+      }
       :verified(verified) => {
         if covered < start { spans.push(:gap(covered, start)) }
         spans.push(:frame(verified))

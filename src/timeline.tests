@@ -50,7 +50,7 @@ test "the scan gets back in step after a dropped bit" {
 test "a frame in another's payload is rejected, unless the outer one is damaged" {
   outer = frame_digits(demo_bus(), 2, from_text(short_frame()).bytes)
   expect resync_text(outer).outline() == "frame 0-133"
-  expect resync_text(outer).reasons() == [(45, :overlaps)]
+  expect resync_text(outer).reasons() == [(45, :overlaps(1, 1))]
   expect resync_text(flipped(outer, 132)).outline() == "gap 0-45, frame 45-114, gap 114-133"
 }
 
@@ -60,7 +60,7 @@ test "of two frames that share one bit, the first is reported" {
 
   timeline = resync_text(dropped(first, 68) + short_frame())
   expect timeline.outline() == "frame 0-69, gap 69-137"
-  expect timeline.reasons() == [(68, :overlaps)]
+  expect timeline.reasons() == [(68, :overlaps(1, 1))]
 }
 
 test "a damaged frame in another's payload is rejected for its damage" {

@@ -21,3 +21,19 @@ END
   [ "$totals" = '0 frames, 1 gap, 1,599,985 false syncs; unexplained bits: 3,200,000 of 3,200,000' ] ||
     { echo "$length_bits bits: $totals"; exit 1; }
 done
+
+# With a parity bit for a check field, each match verifies if its frame fits. All but four are
+# displaced, and their whole payloads would come to 55 GB of hex.
+head -c 200000 /dev/zero | tr '\000' '\252' > capture
+cat > bus <<END
+sync = 0xaaaaaaaa
+address_bits = 8
+length_bits = 16
+check_bits = 1
+check_polynomial = 1
+check_final_xor = 1
+END
+
+row=': address 0xaa, length 43690, payload '$(head -c 512 /dev/zero | tr '\000' a)'...'
+count=$(timeout 30 "$PROGRAM" bus capture | grep -cF "overlaps the frame above$row")
+[ "$count" = 625208 ] || { echo "$count displaced frames"; exit 1; }
