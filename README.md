@@ -40,6 +40,7 @@ false sync  sync errors 0, verifies but overlaps the frame above: address 0x13, 
 - With `--text` (`-t`) it's the digits 0 and 1, of any number. White space and `#` comments are
   ignored.
 - `--errors` (`-e`) is how many bits of a sync word may be wrong, from 0 (the default) to 32.
+- A UTF-8 byte-order mark at the start of a bus file or a text capture is skipped.
 
 It exits with 0 after any scan, even one that finds no frames, with 2 for a wrong option or a file
 that's unreadable or malformed, and with 3 if the listing couldn't be written. If its reader goes

@@ -5,6 +5,7 @@ import cli
 import io
 import system { Stdout }
 import ./bus
+import ./byte_order_mark { without_mark }
 import ./capture { Capture }
 import ./line_ends { with_line_feeds }
 import ./listing
@@ -29,19 +30,28 @@ type Failure = bad_input(Text) | write_failed(Text)
 // Only `run` prints a listing, apart from the help that cli prints.
 claim never uses Stdout except [run, cli.read, cli.report]
 
+// What the parsers should be given for a bus file or a text capture.
+spec fn text_in(file: [u8]) -> [u8] { with_line_feeds(without_mark(file)) }
+
+fn plain_text(take file: List<u8>) -> List<u8> {
+  claim result == text_in(old file)
+
+  line_ends.unified(byte_order_mark.removed(file))
+}
+
 fn load_bus(file: cli.File) -> bus.Bus {
   claim if succeeds {
     any io.reader(path) returned opened {
       any io.Reader.read_all(input, _) returned contents {
         path.display() == file.path().display()
           and identical(input, opened)
-          and result.is_given_by(with_line_feeds(contents))
+          and result.is_given_by(text_in(contents))
       }
     }
   }
 
   text = io.reader(file.path()).read_all() catch e { fail Failure.bad_input("{e.unquoted()}") }
-  bus.parse(line_ends.unified(text)) catch e { fail Failure.bad_input("{file.text()}: {e}") }
+  bus.parse(plain_text(text)) catch e { fail Failure.bad_input("{file.text()}: {e}") }
 }
 
 fn load_capture(file: cli.FileOrDash, is_text: Bool) -> Capture {
@@ -51,7 +61,7 @@ fn load_capture(file: cli.FileOrDash, is_text: Bool) -> Capture {
         identical(path, file.path())
           and identical(input, opened)
           and if is_text {
-            result.has_digits(capture.symbols_in(with_line_feeds(contents)))
+            result.has_digits(capture.symbols_in(text_in(contents)))
           } else {
             result.has_bytes(contents)
           }
@@ -64,9 +74,7 @@ fn load_capture(file: cli.FileOrDash, is_text: Bool) -> Capture {
   }
 
   if not is_text { return capture.from_bytes(bytes) }
-  capture.from_text(line_ends.unified(bytes)) catch e {
-    fail Failure.bad_input("{file.text()}: {e}")
-  }
+  capture.from_text(plain_text(bytes)) catch e { fail Failure.bad_input("{file.text()}: {e}") }
 }
 
 fn run(options: Options) {

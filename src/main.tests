@@ -219,16 +219,65 @@ test "a refusal's line is the same with any kind of line break" with scenarios {
   })
 }
 
-test "a bus file's refusal says what's wrong with it" with scenarios {
-  keys = "sync, address_bits, length_bits, max_length, check_bits, check_polynomial, "
-    + "check_initial, check_final_xor"
+const mark = "\u{feff}"
 
+test "a byte-order mark is skipped in a bus file and in a text capture" with scenarios {
+  text = "101\n" + frame_digits(bus.parse(byte_bus_file), 0x12, "Hi") + "\n"
+  with_tool(() => {
+    write_file("bus", each("", mark) + byte_bus_file)
+    write_file("capture", each("", mark) + text)
+    expect run_command("bus capture --text") == CommandResult {
+      stdout: """
+        offset    bits  what
+             0       3  gap
+             3      80  frame       sync errors 0, address 0x12, length 2, payload 4869
+        1 frame, 1 gap, 0 false syncs; unexplained bits: 3 of 83
+
+        """,
+    }
+  })
+}
+
+test "a refusal's line and column don't count a byte-order mark" with scenarios {
+  with_tool(() => {
+    write_file("odd", "{mark}01x\n")
+    write_file("odd.bus", "{mark}\rsync")
+    expect run_command("byte.bus odd --text") == refusal("odd: line 1, column 3: expected 0 or 1")
+    expect run_command("odd.bus demo.txt") == refusal("odd.bus: line 2: expected key = value")
+  })
+}
+
+test "a second byte-order mark is refused, and so is a later one" with scenarios {
+  (first, line) = each(("{mark}{mark}", 1), ("\n{mark}", 2))
+  with_tool(() => {
+    write_file("bus", first + byte_bus_file)
+    write_file("odd", first + "01\n")
+    expect run_command("bus demo.txt --text") == refusal("bus: line {line}: {unknown_key}")
+    expect run_command("byte.bus odd --text")
+      == refusal("odd: line {line}, column 1: expected 0 or 1")
+  })
+}
+
+test "a byte-order mark is 24 bits of a raw capture" with scenarios {
+  on = bus.parse(byte_bus_file)
+  with_tool(() => {
+    write_file("raw", concat([mark, packed(frame_digits(on, 1, []))]))
+    expect run_command("byte.bus raw").stdout.lines()[1..3] == [
+      "     0      24  gap",
+      "    24      64  frame       sync errors 0, address 0x01, length 0",
+    ]
+  })
+}
+
+const unknown_key = "the key must be one of sync, address_bits, length_bits, max_length, "
+  + "check_bits, check_polynomial, check_initial, check_final_xor"
+
+test "a bus file's refusal says what's wrong with it" with scenarios {
   with_tool(() => {
     write_file("unknown", concat([demo_bus_file, "Sync = 1"]))
     write_file("repeated", concat([demo_bus_file, "length_bits = 6"]))
     write_file("empty", "")
-    expect run_command("unknown demo.txt")
-      == refusal("unknown: line 10: the key must be one of {keys}")
+    expect run_command("unknown demo.txt") == refusal("unknown: line 10: {unknown_key}")
     expect run_command("repeated demo.txt")
       == refusal("repeated: line 10: length_bits is given twice")
     expect run_command("empty demo.txt") == refusal("empty: sync is missing")

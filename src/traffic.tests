@@ -55,6 +55,8 @@ pub fn any_traffic(pieces: [Piece], on: Bus) -> Text {
 
 pub fn any_max_errors() -> Int { sim.one_of([0, 1, 3, 10, 32]) }
 
+fn any_mark() -> Text { sim.one_of(["", "\u{feff}"]) }
+
 fn any_line_break() -> Text { sim.one_of(["\n", "\r\n", "\r"]) }
 
 // A line break, perhaps after a comment or before a blank line and a line of comment.
@@ -88,10 +90,11 @@ pub fn any_bus_file(on: Bus) -> Text {
     lines.insert(Sim.below(lines.size + 1), any_setting(key, value))
   }
 
-  file = lines.join("")
+  file = any_mark() + lines.join("")
   sim.one_of([file, file.trim_end()])
 }
 
 pub fn any_text_file(text: Str) -> Text {
-  text.bytes.chunks(1 + Sim.below(80)).map(line => line.utf8_lossy()).join(any_line_end())
+  lines = text.bytes.chunks(1 + Sim.below(80)).map(line => line.utf8_lossy())
+  any_mark() + lines.join(any_line_end())
 }
