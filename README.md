@@ -38,7 +38,7 @@ false sync  sync errors 0, verifies but overlaps the frame above: address 0x13, 
 
 - `CAPTURE` is raw bytes, with each byte's highest bit first, or `-` for standard input.
 - With `--text` (`-t`) it's the digits 0 and 1, of any number. White space and `#` comments are
-  ignored.
+  ignored. A capture like that without `--text` gets a warning, and is still scanned as raw bytes.
 - `--errors` (`-e`) is how many bits of a sync word may be wrong, from 0 (the default) to 32.
 - A UTF-8 byte-order mark at the start of a bus file or a text capture is skipped.
 

@@ -1,5 +1,6 @@
 // The bits that a logic probe recorded, in the order that they crossed the wire.
 import u128 { U128 }
+import ./line_ends { with_line_feeds }
 
 // How many bits a field has.
 pub type Width = Int where 1 <= it <= 32
@@ -78,6 +79,32 @@ pub fn from_text(text: [u8]) -> Capture {
   }
 
   Capture { bytes, size }
+}
+
+pub spec fn are_some_bits(symbols: [u8]) -> Bool {
+  symbols.size > 0 and every symbol in symbols { symbol is '0' | '1' }
+}
+
+const line_breaks = ascii_set("\r\n")
+
+// Whether `from_text` would find at least one bit, once the line ends were unified. Every raw
+// capture comes through here, so this copies nothing, and stops at the first byte that rules it
+// out.
+pub fn looks_like_text(file: [u8]) -> Bool {
+  claim result == are_some_bits(symbols_in(with_line_feeds(file)))
+
+  var at = 0, has_bit = false
+  while at < file.size {
+    match file[at] {
+      '#' => at += file[at + 1..].find_in_or_end(line_breaks)
+      '0' | '1' => has_bit = true
+      else => if not file[at].is_space() { return false }
+    }
+
+    at += 1
+  }
+
+  has_bit
 }
 
 // The window reaches past the end of the capture before its sync word does, and reads zeros there.

@@ -6,7 +6,7 @@ import io
 import system { Stdout }
 import ./bus
 import ./byte_order_mark { without_mark }
-import ./capture { Capture }
+import ./capture { Capture, are_some_bits, symbols_in }
 import ./line_ends { with_line_feeds }
 import ./listing
 import ./sync
@@ -61,9 +61,9 @@ fn load_capture(file: cli.FileOrDash, is_text: Bool) -> Capture {
         identical(path, file.path())
           and identical(input, opened)
           and if is_text {
-            result.has_digits(capture.symbols_in(text_in(contents)))
+            result.has_digits(symbols_in(text_in(contents)))
           } else {
-            result.has_bytes(contents)
+            result.has_bytes(contents) and result.bytes == contents
           }
       }
     }
@@ -75,6 +75,14 @@ fn load_capture(file: cli.FileOrDash, is_text: Bool) -> Capture {
 
   if not is_text { return capture.from_bytes(bytes) }
   capture.from_text(plain_text(bytes)) catch e { fail Failure.bad_input("{file.text()}: {e}") }
+}
+
+fn warn_if_text(raw: [u8]) {
+  claim Log.line.calls.size == Int(are_some_bits(symbols_in(text_in(raw))))
+
+  if capture.looks_like_text(raw[byte_order_mark.size_in(raw)..]) {
+    Log.line("resync: warning: the capture looks like text; did you mean --text?")
+  }
 }
 
 fn run(options: Options) {
@@ -98,8 +106,17 @@ fn run(options: Options) {
   claim after Stdout.write(_) returned _ { Stdout.flush called }
   claim if succeeds { last Stdout.flush returned :done }
 
+  // There's one warning if a raw capture would have had bits as text, and otherwise none.
+  claim if load_bus failed _ or load_capture failed _ { Log.line never called }
+  claim every load_capture(_, _) returned recorded {
+    Log.line.calls.size
+      == Int(not options.text and are_some_bits(symbols_in(text_in(recorded.bytes))))
+  }
+
   specified = load_bus(options.bus)
   recorded = load_capture(options.capture, options.text)
+  if not options.text { warn_if_text(recorded.bytes) }
+
   found = timeline.resync(recorded, specified, options.errors)
   listing.print(found, recorded, specified)
   if Stdout.flush() is :failed(reason) {

@@ -1,8 +1,9 @@
 // These tests run the real main on a simulated machine.
 import codec
+import sim
 import server/scenarios { CommandResult, run_command, start_command, write_file }
-import ./model_listing { model_listing }
-import ./sender { demo_bus, flipped, frame_digits, packed }
+import ./model_listing { model_listing, model_warns }
+import ./sender { demo_bus, digits, flipped, frame_digits, packed }
 import ./traffic { Pieces, any_bus, any_bus_file, any_max_errors, any_text_file, any_traffic }
 
 const demo_bus_file: [u8] = embed "../examples/demo.bus"
@@ -162,6 +163,78 @@ test "only a displaced frame's payload is shortened, and only past 256 bytes" wi
   })
 }
 
+const warning = "resync: warning: the capture looks like text; did you mean --text?\n"
+
+fn bits_of(file: [u8]) -> Text { file.map(byte => digits(byte, 8)).join("") }
+
+test "a text capture without --text gets a warning, and is scanned as raw bytes" with scenarios {
+  with_tool(() => {
+    write_file("capture", "# probe 1\r{frame_digits(bus.parse(byte_bus_file), 0x12, "Hi")}\n")
+    expect run_command("byte.bus capture") == CommandResult {
+      stdout: """
+        offset    bits  what
+             0     728  gap
+        0 frames, 1 gap, 0 false syncs; unexplained bits: 728 of 728
+
+        """,
+      stderr: warning,
+    }
+  })
+}
+
+test "a capture that's warned about keeps its byte-order mark and its CR" with scenarios {
+  with_tool(() => {
+    write_file("bus", byte_bus_file.replace("0x1acffc1d", "0xefbbbf0d"))
+    expect run_command("bus -", input: "{mark}\r0101\n") == CommandResult {
+      stdout: """
+        offset    bits  what
+             0      72  gap
+             0       -  false sync  sync errors 0, length 49 runs past the end of the capture
+        0 frames, 1 gap, 1 false sync; unexplained bits: 72 of 72
+
+        """,
+      stderr: warning,
+    }
+  })
+}
+
+test "there's no warning without a bit, with anything but bits, or with a refusal" with scenarios {
+  input =
+    each("", " \t\r\n", "# 01\n#1", mark, "01\n2", "0#\rx", "0\u{b}", "{mark}{mark}0", "0{mark}")
+  with_tool(() => {
+    expect run_command("demo.bus -", input: input)
+      == CommandResult { stdout: model_listing(bits_of(input), demo_bus(), 0) }
+    expect run_command("x demo.txt") == refusal("x: no such file or folder")
+  })
+}
+
+type Fragment = bit | space | line_break | comment | whole_mark | any_byte(u8)
+type Fragments = List<Fragment> where it.size <= 12
+
+fn any_spelling(fragment: Fragment) -> List<u8> {
+  match fragment {
+    :bit => concat([sim.one_of(["0", "1"])])
+    :space => concat([sim.one_of([" ", "\t", "\u{c}"])])
+    :line_break => concat([sim.one_of(["\n", "\r"])])
+    :comment => concat(["#"])
+    :whole_mark => concat([mark])
+    :any_byte(byte) => [byte]
+  }
+}
+
+test "a capture is warned about just if --text finds bits in it" (fragments: Fragments)
+    with scenarios {
+  input = fragments.flat_map(fragment => any_spelling(fragment))
+  with_tool(() => {
+    as_text = run_command("demo.bus - --text", input: input)
+    has_bits = as_text.exit_code == 0 and not as_text.stdout.ends_with(" of 0\n")
+    expect run_command("demo.bus - --errors 32", input: input) == CommandResult {
+      stdout: model_listing(bits_of(input), demo_bus(), 32),
+      stderr: if has_bits { warning } else { "" },
+    }
+  })
+}
+
 type Form = binary | text
 
 test "damaged traffic, read from files, is listed as the model lists it" (
@@ -187,7 +260,10 @@ test "damaged traffic, read from files, is listed as the model lists it" (
       run_command("bus capture --errors {max_errors} {flag}")
     }
 
-    expect listed == CommandResult { stdout: model_listing(recorded, on, max_errors) }
+    expect listed == CommandResult {
+      stdout: model_listing(recorded, on, max_errors),
+      stderr: if form is :binary and model_warns(file) { warning } else { "" },
+    }
   })
 }
 

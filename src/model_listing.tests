@@ -52,6 +52,14 @@ fn reason_words(rejected: FalseSync, text: Str, on: Bus) -> Text {
   }
 }
 
+// Whether a file that's given without `--text` should be warned about.
+pub fn model_warns(file: [u8]) -> Bool {
+  text = (file.strip_prefix("\u{feff}") else file).replace("\r", "\n")
+  symbols =
+    text.split('\n').map(line => line.cut('#').0.filter(byte => not byte.is_space())).join("")
+  symbols.size > 0 and symbols.all(symbol => symbol is '0' | '1')
+}
+
 pub fn model_listing(text: Str, on: Bus, max_errors: Int) -> Text {
   timeline = model(text, on, max_errors)
   spans = Map.of(timeline.spans, span => (Int(span.start()), span))

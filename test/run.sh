@@ -42,6 +42,15 @@ diff expected out
 
 cat capture | expect_exit 0 "$PROGRAM" bus -
 diff expected out
+[ ! -s err ] || { echo "a binary capture got: $(cat err)"; exit 1; }
+
+echo 0101 > text
+expect_exit 0 "$PROGRAM" bus text
+echo 'resync: warning: the capture looks like text; did you mean --text?' | diff - err
+
+# A warning that can't be written changes neither the listing nor the exit code.
+"$PROGRAM" bus text > unwarned 2>&-
+diff out unwarned
 
 expect_exit 2 "$PROGRAM" bus missing
 expect_text err 'no such file or folder'
