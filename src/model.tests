@@ -5,7 +5,7 @@ import ./capture { from_text }
 import ./frame { Frame, Verdict, payload_at }
 import ./sender { check_digits, digits, frame_digits, number }
 import ./timeline { FalseSync, Timeline, resync }
-import ./traffic { Pieces, any_bus, any_max_errors, any_traffic }
+import ./traffic { Piece, Pieces, any_bus, any_max_errors, any_quick_bus, any_traffic }
 
 fn model_verdict(text: Str, on: Bus, start: Int, sync_errors: Int) -> Verdict {
   rest = text[start + 32..]
@@ -61,8 +61,7 @@ pub fn model(text: Str, on: Bus, max_errors: Int) -> Timeline {
   expected
 }
 
-test "damaged traffic gives the model's timeline" (pieces: Pieces) {
-  on = any_bus()
+fn compare_with_model(pieces: [Piece], on: Bus) {
   text = any_traffic(pieces, on)
   max_errors = any_max_errors()
   capture = from_text(text)
@@ -74,4 +73,13 @@ test "damaged traffic gives the model's timeline" (pieces: Pieces) {
     payload = payload_at(capture, on, one.start, one.length)
     expect frame_digits(on, one.address, payload)[32..] == text[one.start + 32..one.end]
   }
+}
+
+test "damaged traffic gives the model's timeline" (pieces: Pieces) {
+  compare_with_model(pieces, any_bus())
+}
+
+test "300 pieces of damaged traffic give the model's timeline" (pieces: [Piece; 300]) {
+  set_time_limit(120s)
+  compare_with_model(pieces, any_quick_bus())
 }

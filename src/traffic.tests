@@ -25,9 +25,15 @@ pub fn any_bus() -> Bus {
   }
 }
 
+// The model divides all the payload that each match claims, so a low limit keeps it quick.
+pub fn any_quick_bus() -> Bus {
+  on = any_bus()
+  Bus { ..on, max_length: min(on.max_length, 20) }
+}
+
 pub type Piece = intact | flipped_bit | dropped_bit | cut_short | nested | noise
 
-// The model's time can grow with the square of the traffic. test/large.sh has long captures.
+// On some buses, the model's time grows with the square of the traffic.
 pub type Pieces = List<Piece> where it.size <= 60
 
 // A frame with as much of the payload as its length field can count. That may be over max_length.
