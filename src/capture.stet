@@ -94,17 +94,68 @@ pub fn looks_like_text(file: [u8]) -> Bool {
   claim result == are_some_bits(symbols_in(with_line_feeds(file)))
 
   var at = 0, has_bit = false
+  spec text = with_line_feeds(file)
+  spec var seen: [u8] = []
   while at < file.size {
+    // The symbols seen so far are bits, and the text from `at` on has the rest.
+    invariant 0 <= at <= file.size and seen + symbols_in(text[at..]) == symbols_in(text)
+    invariant has_bit == (seen.size > 0) and every symbol in seen { symbol is '0' | '1' }
+
+    proof first_byte(text[at..])
     match file[at] {
-      '#' => at += file[at + 1..].find_in_or_end(line_breaks)
-      '0' | '1' => has_bit = true
-      else => if not file[at].is_space() { return false }
+      '#' => {
+        comment_size = file[at + 1..].find_in_or_end(line_breaks)
+        proof comment_has_no_symbols(text[at..], 1 + comment_size)
+        at += comment_size
+      }
+      '0' | '1' => {
+        has_bit = true
+        spec seen = seen + [file[at]]
+      }
+      else => if not file[at].is_space() {
+        prove symbols_in(text)[seen.size] == file[at]
+        return false
+      }
     }
 
     at += 1
   }
 
   has_bit
+}
+
+proof fn first_line(text: [u8]) {
+  claim symbols_in(text)
+    == symbols_of(text.cut('\n').0.cut('#').0)
+      + if text.cut('\n').1 is some(rest) { symbols_in(rest) } else { [] }
+}
+
+proof fn first_byte(text: [u8]) {
+  require text.size > 0
+  claim if text[0] != '#' {
+    symbols_in(text) == (if text[0].is_space() { [] } else { [text[0]] }) + symbols_in(text[1..])
+  }
+
+  first_line(text)
+  first_line(text[1..])
+  if text[0] != '#' and text[0] != '\n' {
+    prove text.cut('\n').0 == [text[0]] + text[1..].cut('\n').0
+    prove text.cut('\n').1 == text[1..].cut('\n').1
+    prove text.cut('\n').0.cut('#').0 == [text[0]] + text[1..].cut('\n').0.cut('#').0
+  }
+}
+
+// A comment may be taken to end at the CR of a CR LF, since that's white space.
+proof fn comment_has_no_symbols(text: [u8], end: Int) {
+  require 0 < end <= text.size, text[0] == '#', every at in 0..end { text[at] != '\n' }
+  require end == text.size or text[end] == '\n' or text[end..].starts_with("\r\n")
+  claim symbols_in(text) == symbols_in(text[end..])
+
+  first_line(text)
+  first_line(text[end..])
+  prove text.cut('\n').1 == text[end..].cut('\n').1
+  prove text.cut('\n').0.cut('#').0 == []
+  prove symbols_of(text[end..].cut('\n').0.cut('#').0) == []
 }
 
 // The window reaches past the end of the capture before its sync word does, and reads zeros there.
