@@ -112,10 +112,7 @@ pub fn looks_like_text(file: [u8]) -> Bool {
         has_bit = true
         spec seen = seen + [file[at]]
       }
-      else => if not file[at].is_space() {
-        prove symbols_in(text)[seen.size] == file[at]
-        return false
-      }
+      else => if not file[at].is_space() { return false }
     }
 
     at += 1
@@ -141,7 +138,6 @@ proof fn first_byte(text: [u8]) {
   if text[0] != '#' and text[0] != '\n' {
     prove text.cut('\n').0 == [text[0]] + text[1..].cut('\n').0
     prove text.cut('\n').1 == text[1..].cut('\n').1
-    prove text.cut('\n').0.cut('#').0 == [text[0]] + text[1..].cut('\n').0.cut('#').0
   }
 }
 
@@ -151,10 +147,7 @@ proof fn comment_has_no_symbols(text: [u8], end: Int) {
   require end == text.size or text[end] == '\n' or text[end..].starts_with("\r\n")
   claim symbols_in(text) == symbols_in(text[end..])
 
-  first_line(text)
-  first_line(text[end..])
   prove text.cut('\n').1 == text[end..].cut('\n').1
-  prove text.cut('\n').0.cut('#').0 == []
   prove symbols_of(text[end..].cut('\n').0.cut('#').0) == []
 }
 
