@@ -102,17 +102,15 @@ pub fn looks_like_text(file: [u8]) -> Bool {
     invariant has_bit == (seen.size > 0) and every symbol in seen { symbol is '0' | '1' }
 
     proof first_byte(text[at..])
-    match file[at] {
-      '#' => {
-        comment_size = file[at + 1..].find_in_or_end(line_breaks)
-        proof comment_has_no_symbols(text[at..], 1 + comment_size)
-        at += comment_size
-      }
-      '0' | '1' => {
-        has_bit = true
-        spec seen = seen + [file[at]]
-      }
-      else => if not file[at].is_space() { return false }
+    if file[at] is '0' | '1' {
+      has_bit = true
+      spec seen = seen + [file[at]]
+    } else if file[at] == '#' {
+      comment_size = file[at + 1..].find_in_or_end(line_breaks)
+      proof comment_has_no_symbols(text[at..], 1 + comment_size)
+      at += comment_size
+    } else if not file[at].is_space() {
+      return false
     }
 
     at += 1
