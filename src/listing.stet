@@ -95,15 +95,20 @@ fn describe_frame(found: Frame, capture: Capture, bus: Bus) -> Text {
   require found.end <= capture.size
   claim result == frame_words(found, capture, bus)
 
-  payload = payload_at(capture, bus, found.start, found.length)
-  "sync errors {found.sync_errors}, {describe_contents(found.address, found.length, payload, bus)}"
+  header = "sync errors {found.sync_errors}, {describe_header(found.address, found.length, bus)}"
+  with_payload(header, found.start, found.length, capture, bus)
 }
 
-// `shown` is the payload, or just its first bytes.
-fn describe_contents(address: u32, length: u32, shown: [u8], bus: Bus) -> Text {
-  header = "address {hex(address, bus.address_bits)}, length {length}"
-  if length == 0 { return header }
-  "{header}, payload {codec.hex(shown)}{if shown.size < length { "..." } else { "" }}"
+fn describe_header(address: u32, length: u32, bus: Bus) -> Text {
+  "address {hex(address, bus.address_bits)}, length {length}"
+}
+
+// Follows the words with the first `count` bytes of the payload of the frame at `start`.
+fn with_payload(take words: Text, start: Size, count: u32, capture: Capture, bus: Bus) -> Text {
+  require start + 8 * Int(count) <= capture.size
+
+  if count == 0 { return words }
+  "{words}, payload {codec.hex(payload_at(capture, bus, start, count))}"
 }
 
 fn describe_reason(rejected: FalseSync, capture: Capture, bus: Bus) -> Text {
@@ -118,8 +123,9 @@ fn describe_reason(rejected: FalseSync, capture: Capture, bus: Bus) -> Text {
     :faulty(:bad_check(recorded, computed)) =>
       "check field is {hex(recorded, check_bits)} but should be {hex(computed, check_bits)}"
     :overlaps(address, length) => {
-      shown = payload_at(capture, bus, rejected.start, min(length, max_displaced_bytes))
-      "verifies but overlaps the frame above: {describe_contents(address, length, shown, bus)}"
+      header = "verifies but overlaps the frame above: {describe_header(address, length, bus)}"
+      words = with_payload(header, rejected.start, min(length, max_displaced_bytes), capture, bus)
+      if length > max_displaced_bytes { words + "..." } else { words }
     }
   }
 }
