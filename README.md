@@ -79,13 +79,19 @@ For every capture, bus and number of errors:
 - Every sync match is a frame or a false sync, and never both. A false sync gets the first reason
   that applies, and a length is only given if its whole header is in the capture. A match that
   verifies is only ever rejected for starting inside another frame.
+- Every match that verifies is shown with the address, the length and the payload that the capture
+  has, or the payload's first 256 bytes if it's displaced.
 - The fast scan, which tests eight offsets at a time, finds the same matches as the bit-by-bit scan,
   and those are all the matches that there are.
 - The listing is exactly that of these frames, gaps and false syncs, byte for byte. Each has one
   row, in order, with each false sync under the frame or gap that it starts in. The totals count
   them, and the unexplained bits are all those that aren't in a frame.
-- A capture has its file's bits, in order. A text capture is refused if, and only if, it has
-  something other than bits, white space and comments.
+- A capture has its file's bits, in order, and a raw one has every byte unchanged. A text capture is
+  refused if, and only if, it has something other than bits, white space and comments.
+- A bus file or a text capture is parsed without the one byte-order mark that it may begin with, so
+  adding one to a file that had none changes neither the bus nor the bits.
+- A raw capture gets one warning if it would have had at least one bit as a text capture. There's
+  none otherwise, and none if either file is refused.
 - A bus file is accepted if, and only if, it has each required key and no unknown or repeated one,
   each value fits its field, and the polynomial isn't 0. The bus has the file's values, and defaults
   for the keys that it leaves out.
@@ -104,15 +110,18 @@ say nothing of time or memory.
 - That the bit-at-a-time CRC is the standard one. It's compared with published check values, and
   with long division for generated polynomials of 1 to 32 bits.
 - That damage doesn't slow a scan down. Scripts put a time limit on captures with many long lengths.
-- Parsing the command line, the words and line numbers in a refusal, and which exit code each
-  failure gets.
+- That a warning that can't be written changes neither the listing nor the exit code.
+- Parsing the command line, the warning's words, the words, line and column in a refusal, and which
+  exit code each failure gets.
 - That the command doesn't refuse valid files for some other reason. The proofs allow that, since a
   file may be unreadable.
 
 The tests also generate buses and damaged traffic, with payloads of up to 300 bytes, and write them
 as bus files and as binary and text captures. They compare all that the command prints with a slow
-model's listing. Scripts check every row that the built program prints for 64 MiB of traffic, for
-damaged lengths of 8 MiB, for a frame of 16 MiB, and at offsets past 2^32.
+model's listing. That traffic has up to 60 pieces, and the frames, gaps and false syncs are also
+compared for 300 pieces, on buses whose `max_length` is at most 20. Scripts check every row that the
+built program prints for 64 MiB of traffic, for damaged lengths of 8 MiB, for a frame of 16 MiB, and
+at offsets past 2^32.
 
 No proof says that a frame was really sent: noise passes a check field of n bits about once in 2^n
 tries. A damaged length that passes displaces the frames that it reaches over, so set `max_length`
