@@ -1,5 +1,11 @@
 # Notes
 
+## Open questions
+- Where is a dropped bit placed if its run of equal bits begins inside a sync word that has errors?
+  The ticket puts a drop at its run's start, but only allows damage in a sync word whose other bits
+  are exact. For now it's placed just after the sync word, which is the lowest offset that fits. The
+  frame that's shown is the same either way.
+
 ## Rules that must always hold
 1. Every frame that I'm shown begins at a sync match within the errors that I allowed.
 2. Every frame that I'm shown has a check field that verifies, and says what the capture says.
@@ -8,13 +14,20 @@
    is only ever rejected for starting inside another that verifies.
 5. The fast scan finds the same sync positions as a bit-by-bit scan.
 6. The listing shows each frame, gap and false sync once, and its totals agree with its rows.
-7. Finding the frames takes time in proportion to my capture's size, however it's damaged.
+7. Finding the frames, and any repairs, takes time in proportion to my capture's size, however it's
+   damaged.
 8. Wherever a sync match within my allowed errors verifies, I'm shown its address, its length and
    its payload (or the first 256 bytes, if it was displaced), just as the capture has them.
 9. A raw capture is scanned with every one of its bytes unchanged, whether or not I'm warned about
    it.
 10. A byte-order mark at the start of a bus file or a text capture that had none makes no difference
     to what I get with `--text`.
+11. Every repair is true to the capture: undoing the one damage that it names gives a frame that
+    verifies and says just what the row says.
+12. Each repair lies inside one gap, and repairs never overlap. Without the rows and the last line
+    that `--repair` adds, the listing is the one that I get without it, byte for byte.
+13. Wherever a frame fits, I get a repair showing it or an ambiguous row at its offset, unless it
+    starts inside an earlier repair.
 
 ## Other rules
 - A sync word has to lie wholly in the capture to match.
@@ -37,3 +50,14 @@
   and found at least one bit. It comes before the listing, and never if either file is refused.
 - A bus file is refused if it has an unknown or repeated key, a value too large for its field, or a
   polynomial of 0. Nothing is listed if either file is refused.
+- With `--repair`, each gap's offsets are tried in order. The search goes on at the first bit after a
+  repair, or at the next bit after an ambiguous row, which takes no bits.
+- If several damages would explain a repair's frame, a flip is shown rather than a drop, and then the
+  lowest offset. So a drop is placed at the start of its run of equal bits, but never before the
+  frame's start.
+- A repair or an ambiguous row comes in order of offset among its gap's false syncs, and after one at
+  the same offset.
+- A repair's bits column counts the capture's bits that it takes, and its sync errors are those left
+  after it. A drop names the offset of the bit that came next, which may be the capture's size.
+- The line of repair totals is printed even if all of its numbers are 0. They have commas, and the
+  bit numbers in rows don't.
