@@ -36,13 +36,29 @@ pub type Piece = intact | flipped_bit | dropped_bit | cut_short | nested | noise
 // On some buses, the model's time grows with the square of the traffic.
 pub type Pieces = List<Piece> where it.size <= 60
 
+// The model of --repair tries three damages for each bit of each frame that might be there.
+pub type FewPieces = List<Piece> where it.size <= 8
+
+pub fn any_short_bus() -> Bus {
+  on = any_bus()
+  Bus { ..on, max_length: min(on.max_length, 4) }
+}
+
+// Each payload is at most a byte too long for the bus, so that many frames can be repaired.
+pub fn any_short_traffic(pieces: [Piece], on: Bus) -> Text {
+  pieces.map(piece => any_piece(piece, Sim.below(on.max_length + 2), on)).join("")
+}
+
 // A frame with as much of the payload as its length field can count. That may be over max_length.
 fn frame_with(payload: [u8], on: Bus) -> Text {
   frame_digits(on, any_bits(on.address_bits), payload.first_items((1 << on.length_bits) - 1))
 }
 
-fn any_piece(piece: Piece, on: Bus) -> Text {
-  size = sim.one_of([Sim.below(4), Sim.below(4), Sim.below(24), Sim.below(300)])
+fn any_size() -> Int {
+  sim.one_of([Sim.below(4), Sim.below(4), Sim.below(24), Sim.below(300)])
+}
+
+fn any_piece(piece: Piece, size: Int, on: Bus) -> Text {
   sent = frame_with(List.filled_by(size, _ => u8(any_bits(8))), on)
   at = Sim.below(sent.size)
   match piece {
@@ -56,7 +72,7 @@ fn any_piece(piece: Piece, on: Bus) -> Text {
 }
 
 pub fn any_traffic(pieces: [Piece], on: Bus) -> Text {
-  pieces.map(piece => any_piece(piece, on)).join("")
+  pieces.map(piece => any_piece(piece, any_size(), on)).join("")
 }
 
 pub fn any_max_errors() -> Int { sim.one_of([0, 1, 3, 10, 32]) }
