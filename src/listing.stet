@@ -1,4 +1,5 @@
 // Writes a timeline for a person to read: a line for each frame, gap and false sync, and totals.
+// With --repair, there's also a line for each finding, and one more of totals.
 part listing_format
 
 import codec
@@ -6,23 +7,28 @@ import io
 import system { Stdout }
 import ./bus { Bus }
 import ./capture { Capture, Width }
+import ./damage { Damage }
+import ./fit { Repair }
 import ./frame { Frame, payload_at, payload_start_at }
+import ./repair { Finding }
 import ./timeline { FalseSync, Span, Timeline, in_order, tile }
 
 // Displaced frames can be many and can share bits, so whole payloads could dwarf the capture.
 const max_displaced_bytes = 256
 
-// Each false sync comes after the frame or the gap that it starts in. The caller has to flush the
-// output, to learn whether any was lost.
-pub fn print(timeline: Timeline, capture: Capture, bus: Bus) {
+// Each false sync and each finding comes after the frame or the gap that it starts in. `repairs` is
+// none unless they were asked for. The caller has to flush the output, to learn whether any was
+// lost.
+pub fn print(timeline: Timeline, repairs: [Finding]?, capture: Capture, bus: Bus) {
   proved require tile(timeline.spans, capture.size) and in_order(timeline.false_syncs)
   proved require every rejected in timeline.false_syncs { rejected.fits(capture) }
-  claim io.printed() == text_of(timeline, capture, bus)
+  claim io.printed() == text_of(timeline, repairs, capture, bus)
 
   width = max("{capture.size}".size, "offset".size)
   Stdout.write(row(width, "offset", "bits", "what"))
 
-  var listed: Size = 0
+  findings = repairs else []
+  var listed: Size = 0, shown: Size = 0
   for index, span in timeline.spans {
     // The false syncs that have been listed are just those in the spans before this one.
     invariant listed <= timeline.false_syncs.size
@@ -31,26 +37,47 @@ pub fn print(timeline: Timeline, capture: Capture, bus: Bus) {
     }
 
     invariant io.printed()
-      == heading(capture) + sections(timeline.spans[..index], timeline.false_syncs, capture, bus)
+      == heading(capture)
+        + sections(timeline.spans[..index], timeline.false_syncs, findings, capture, bus)
 
     Stdout.write(span_row(span, width, capture, bus))
     spec first = listed
-    while timeline.false_syncs.get(listed) is some(rejected) and rejected.start < span.end() {
+    spec first_shown = shown
+    loop {
       invariant first <= listed <= timeline.false_syncs.size
       invariant every at in first..listed { span.covers(timeline.false_syncs[at].start) }
       invariant io.printed()
         == heading(capture)
-          + sections(timeline.spans[..index], timeline.false_syncs, capture, bus)
-          + section(span, timeline.false_syncs[first..listed], capture, bus)
+          + sections(timeline.spans[..index], timeline.false_syncs, findings, capture, bus)
+          + section(
+            span,
+            timeline.false_syncs[first..listed],
+            findings[first_shown..shown],
+            capture,
+            bus,
+          )
 
-      Stdout.write(false_sync_row(rejected, width, capture, bus))
-      listed += 1
+      next_finding = findings.get(shown)?.start() else capture.size
+      if timeline.false_syncs.get(listed) is some(rejected)
+          and rejected.start < span.end()
+          and rejected.start <= next_finding {
+        Stdout.write(false_sync_row(rejected, width, capture, bus))
+        listed += 1
+      } else if next_finding < span.end() {
+        Stdout.write(finding_row(findings[shown], width, bus))
+        shown += 1
+      } else {
+        break
+      }
     }
 
     proof filter_is_a_slice(timeline.false_syncs, span, first, listed)
   }
 
   Stdout.write(totals(timeline, capture))
+  if repairs is not none {
+    Stdout.write(repair_totals(timeline.spans, findings, capture))
+  }
 }
 
 // The run of false syncs that the loop takes for a span is all of those that start in it.
@@ -89,6 +116,31 @@ fn false_sync_row(rejected: FalseSync, width: Size, capture: Capture, bus: Bus) 
 
   why = describe_reason(rejected, capture, bus)
   row(width, "{rejected.start}", "-", "false sync  sync errors {rejected.errors}, {why}")
+}
+
+fn finding_row(finding: Finding, width: Size, bus: Bus) -> Text {
+  claim result == finding_line(finding, width, bus)
+
+  match finding {
+    :repaired(repair) => {
+      what = "repair      {describe_repair(repair, bus)}"
+      row(width, "{repair.start}", "{repair.end - repair.start}", what)
+    }
+    :ambiguous(start) => row(width, "{start}", "-", "ambiguous   more than one frame fits")
+  }
+}
+
+fn describe_repair(repair: Repair, bus: Bus) -> Text {
+  claim result == repair_words(repair, bus)
+
+  damage = match repair.damage.kind {
+    :flipped => "bit {repair.damage.at} flipped"
+    :dropped(bit) => "a {bit} dropped before bit {repair.damage.at}"
+  }
+
+  header = describe_header(repair.address, u32(repair.payload.size), bus)
+  words = "sync errors {repair.sync_errors}, {damage}: {header}"
+  if repair.payload.is_empty() { words } else { "{words}, payload {codec.hex(repair.payload)}" }
 }
 
 fn describe_frame(found: Frame, capture: Capture, bus: Bus) -> Text {
@@ -164,4 +216,28 @@ fn totals(timeline: Timeline, capture: Capture) -> Text {
   false_syncs = timeline.false_syncs.size.with_noun("false sync", "false syncs")
   unexplained = "{gap_bits.with_commas()} of {capture.size.with_commas()}"
   "{frames}, {gaps}, {false_syncs}; unexplained bits: {unexplained}\n"
+}
+
+fn repair_totals(spans: [Span], findings: [Finding], capture: Capture) -> Text {
+  proved require tile(spans, capture.size)
+  claim result == repair_totals_line(spans, findings, capture)
+
+  var flipped = 0, dropped = 0, ambiguous = 0, bits_left = 0
+  for span in spans {
+    if span is :gap(start, end) { bits_left += end - start }
+  }
+
+  for finding in findings {
+    match finding {
+      :repaired(repair) => {
+        if repair.damage.kind is :flipped { flipped += 1 } else { dropped += 1 }
+        bits_left -= repair.end - repair.start
+      }
+      :ambiguous(_) => ambiguous += 1
+    }
+  }
+
+  counts = "{flipped.with_commas()} flipped, {dropped.with_commas()} dropped"
+  rest = "{ambiguous.with_commas()} ambiguous; bits still unexplained: {bits_left.with_commas()}"
+  "repairs: {counts}, {rest}\n"
 }

@@ -2,25 +2,71 @@
 // that writes the listing, so that a slip in one isn't made in the other.
 part of listing
 
-pub spec fn text_of(timeline: Timeline, capture: Capture, bus: Bus) -> [u8] {
+pub spec fn text_of(timeline: Timeline, repairs: [Finding]?, capture: Capture, bus: Bus) -> [u8] {
   heading(capture)
-    + sections(timeline.spans, timeline.false_syncs, capture, bus)
+    + sections(timeline.spans, timeline.false_syncs, repairs else [], capture, bus)
     + totals_line(timeline, capture)
+    + if repairs is some(findings) {
+      repair_totals_line(timeline.spans, findings, capture)
+    } else {
+      ""
+    }
 }
 
 spec fn heading(capture: Capture) -> [u8] { columns(width_for(capture), "offset", "bits", "what") }
 
-spec fn sections(spans: [Span], false_syncs: [FalseSync], capture: Capture, bus: Bus) -> [u8] {
-  spans.flat_map(span => section(span, starting_in(span, false_syncs), capture, bus))
+spec fn sections(
+  spans: [Span],
+  false_syncs: [FalseSync],
+  findings: [Finding],
+  capture: Capture,
+  bus: Bus,
+) -> [u8] {
+  spans.flat_map(span => {
+    section(span, starting_in(span, false_syncs), found_in(span, findings), capture, bus)
+  })
 }
 
 spec fn starting_in(span: Span, false_syncs: [FalseSync]) -> [FalseSync] {
   false_syncs.filter(rejected => span.covers(rejected.start))
 }
 
-spec fn section(span: Span, inside: [FalseSync], capture: Capture, bus: Bus) -> [u8] {
+spec fn found_in(span: Span, findings: [Finding]) -> [Finding] {
+  findings.filter(finding => span.covers(finding.start()))
+}
+
+spec fn section(
+  span: Span,
+  inside: [FalseSync],
+  found: [Finding],
+  capture: Capture,
+  bus: Bus,
+) -> [u8] {
   span_line(span, width_for(capture), capture, bus)
-    + inside.flat_map(rejected => false_sync_line(rejected, width_for(capture), capture, bus))
+    + merged(inside, found).flat_map(entry => entry_line(entry, width_for(capture), capture, bus))
+}
+
+// A row that's listed under a span.
+type Entry = false_sync(FalseSync) | finding(Finding)
+
+// Puts two lists in one order of offset. At the same offset, the false sync comes first.
+spec fn merged(false_syncs: [FalseSync], findings: [Finding]) -> [Entry] {
+  decreases false_syncs.size + findings.size
+
+  if false_syncs.last() is some(rejected)
+      and (findings.is_empty() or rejected.start > findings[findings.size - 1].start()) {
+    return merged(false_syncs[..false_syncs.size - 1], findings) + [Entry.false_sync(rejected)]
+  }
+
+  finding = findings.last() else return []
+  merged(false_syncs, findings[..findings.size - 1]) + [Entry.finding(finding)]
+}
+
+spec fn entry_line(entry: Entry, width: Int, capture: Capture, bus: Bus) -> [u8] {
+  match entry {
+    :false_sync(rejected) => false_sync_line(rejected, width, capture, bus)
+    :finding(finding) => finding_line(finding, width, bus)
+  }
 }
 
 spec fn width_for(capture: Capture) -> Int { max(signed_decimal(capture.size).size, 6) }
@@ -47,6 +93,38 @@ spec fn false_sync_line(rejected: FalseSync, width: Int, capture: Capture, bus: 
     + ", "
     + reason_words(rejected, capture, bus)
   columns(width, signed_decimal(rejected.start), "-", what)
+}
+
+spec fn finding_line(finding: Finding, width: Int, bus: Bus) -> [u8] {
+  match finding {
+    :repaired(repair) => columns(
+      width,
+      signed_decimal(repair.start),
+      signed_decimal(repair.end - repair.start),
+      "repair      " + repair_words(repair, bus),
+    )
+    :ambiguous(start) =>
+      columns(width, signed_decimal(start), "-", "ambiguous   more than one frame fits")
+  }
+}
+
+spec fn repair_words(repair: Repair, bus: Bus) -> [u8] {
+  "sync errors "
+    + signed_decimal(repair.sync_errors)
+    + ", "
+    + damage_words(repair.damage)
+    + ": address "
+    + hex_field(repair.address, bus.address_bits)
+    + ", length "
+    + signed_decimal(repair.payload.size)
+    + if repair.payload.size == 0 { "" } else { ", payload " + codec.hex_of(repair.payload) }
+}
+
+spec fn damage_words(damage: Damage) -> [u8] {
+  match damage.kind {
+    :flipped => "bit " + signed_decimal(damage.at) + " flipped"
+    :dropped(bit) => "a " + signed_decimal(bit) + " dropped before bit " + signed_decimal(damage.at)
+  }
 }
 
 spec fn frame_words(found: Frame, capture: Capture, bus: Bus) -> [u8] {
@@ -119,5 +197,25 @@ spec fn totals_line(timeline: Timeline, capture: Capture) -> [u8] {
     + decimal_with_commas(capture.size - bits_in_frames(timeline.spans))
     + " of "
     + decimal_with_commas(capture.size)
+    + "\n"
+}
+
+spec fn bits_in_repairs(findings: [Finding]) -> Int {
+  findings.sum(finding => if finding is :repaired(repair) { repair.end - repair.start } else { 0 })
+}
+
+spec fn repair_totals_line(spans: [Span], findings: [Finding], capture: Capture) -> [u8] {
+  "repairs: "
+    + decimal_with_commas(
+      findings.count(each => each is :repaired(one) and one.damage.kind is :flipped)
+    )
+    + " flipped, "
+    + decimal_with_commas(
+      findings.count(each => each is :repaired(one) and one.damage.kind is :dropped(_))
+    )
+    + " dropped, "
+    + decimal_with_commas(findings.count(each => each is :ambiguous(_)))
+    + " ambiguous; bits still unexplained: "
+    + decimal_with_commas(capture.size - bits_in_frames(spans) - bits_in_repairs(findings))
     + "\n"
 }

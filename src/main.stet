@@ -1,4 +1,4 @@
-// resync BUS CAPTURE [--errors N] [--text]
+// resync BUS CAPTURE [--errors N] [--text] [--repair]
 must only panic explicitly
 
 import cli
@@ -9,6 +9,7 @@ import ./byte_order_mark { without_mark }
 import ./capture { Capture, are_some_bits, symbols_in }
 import ./line_ends { with_line_feeds }
 import ./listing
+import ./repair
 import ./sync
 import ./timeline
 
@@ -18,10 +19,15 @@ data Options {
   capture: cli.FileOrDash,  // the recorded bits, with each byte's highest first, or - for stdin
   errors: sync.Errors = 0,  // how many bits of a sync word may be wrong
   text: Bool,               // the capture is written as the digits 0 and 1
+  repair: Bool,             // show the frames in gaps that have one flipped or dropped bit
 }
 
 Options is cli.Cli {
-  bus as "BUS", capture as "CAPTURE", errors as "-e --errors", text as "-t --text"
+  bus as "BUS",
+  capture as "CAPTURE",
+  errors as "-e --errors",
+  text as "-t --text",
+  repair as "-r --repair"
 }
 
 // Each case holds the message for the user.
@@ -93,6 +99,16 @@ fn run(options: Options) {
         (bus_file, capture_file, is_text) == (options.bus, options.capture, options.text)
           and io.printed() == listing.text_of(
             timeline.resync(recorded, specified, options.errors),
+            if options.repair {
+              repair.find(
+                timeline.resync(recorded, specified, options.errors).spans,
+                recorded,
+                specified,
+                options.errors,
+              )
+            } else {
+              none
+            },
             recorded,
             specified,
           )
@@ -118,7 +134,13 @@ fn run(options: Options) {
   if not options.text { warn_if_text(recorded.bytes) }
 
   found = timeline.resync(recorded, specified, options.errors)
-  listing.print(found, recorded, specified)
+  repairs = if options.repair {
+    repair.find(found.spans, recorded, specified, options.errors)
+  } else {
+    none
+  }
+
+  listing.print(found, repairs, recorded, specified)
   if Stdout.flush() is :failed(reason) {
     lost = io.Error { path: "standard output", reason }
     fail Failure.write_failed("the output is incomplete: {lost.text()}")

@@ -4,7 +4,10 @@ import sim
 import server/scenarios { CommandResult, run_command, start_command, write_file }
 import ./model_listing { model_listing, model_warns }
 import ./sender { demo_bus, digits, flipped, frame_digits, packed }
-import ./traffic { Pieces, any_bus, any_bus_file, any_max_errors, any_text_file, any_traffic }
+import ./traffic {
+  FewPieces, Pieces, any_short_bus, any_short_traffic, any_bus, any_bus_file, any_max_errors,
+  any_text_file, any_traffic,
+}
 
 const demo_bus_file: [u8] = embed "../examples/demo.bus"
 const demo_capture: [u8] = embed "../examples/demo.txt"
@@ -264,6 +267,52 @@ test "damaged traffic, read from files, is listed as the model lists it" (
       stdout: model_listing(recorded, on, max_errors),
       stderr: if form is :binary and model_warns(file) { warning } else { "" },
     }
+  })
+}
+
+test "the demo's repairs" with scenarios {
+  expected = demo_listing
+      .replace(
+        "0x7137\n",
+        "0x7137\n   175      77  repair      sync errors 0, bit 222 flipped: "
+          + "address 0x14, length 2, payload 6e6f\n",
+      )
+      .replace(
+        "0x819c\n",
+        "0x819c\n   313      76  repair      sync errors 0, a 0 dropped before bit 363: "
+          + "address 0x15, length 2, payload 7879\n",
+      )
+    + "repairs: 1 flipped, 1 dropped, 0 ambiguous; bits still unexplained: 66\n"
+
+  with_tool(() => {
+    expect run_command("demo.bus demo.txt --text --errors 2 {each("--repair", "-r")}")
+      == CommandResult { stdout: expected }
+  })
+}
+
+test "the repairs are totaled even if there are none" with scenarios {
+  with_tool(() => {
+    expect run_command("demo.bus - --repair", input: "").stdout.lines()[2..]
+      == ["repairs: 0 flipped, 0 dropped, 0 ambiguous; bits still unexplained: 0"]
+  })
+}
+
+test "--repair adds the model's rows and its last line, and changes no other" (pieces: FewPieces)
+    with scenarios {
+  on = any_short_bus()
+  input = any_short_traffic(pieces, on)
+  max_errors = any_max_errors()
+  bus_file = any_bus_file(on)
+  with_tool(() => {
+    write_file("bus", bus_file)
+    repaired = run_command("bus - --text --errors {max_errors} --repair", input: input)
+    expect repaired == CommandResult { stdout: model_listing(input, on, max_errors, repairs: true) }
+
+    lines = repaired.stdout.lines()
+    expect run_command("bus - --text --errors {max_errors}", input: input).stdout.lines()
+      == lines[..lines.size - 1].filter(
+        line => not line.contains("  repair  ") and not line.contains("  ambiguous  ")
+      )
   })
 }
 

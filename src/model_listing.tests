@@ -2,6 +2,8 @@
 // visits each offset in turn, reads fields from the digits, and writes its own numbers.
 import ./bus { Bus }
 import ./model { model }
+import ./model_repair { model_findings }
+import ./repair { Finding }
 import ./sender { digits, number }
 import ./timeline { FalseSync, Span }
 
@@ -52,6 +54,31 @@ fn reason_words(rejected: FalseSync, text: Str, on: Bus) -> Text {
   }
 }
 
+fn finding_row(finding: Finding, on: Bus) -> (Text, Text, Text) {
+  :repaired(found) =
+    finding else return ("{finding.start()}", "-", "ambiguous   more than one frame fits")
+  damage = match found.damage.kind {
+    :flipped => "bit {found.damage.at} flipped"
+    :dropped(bit) => "a {bit} dropped before bit {found.damage.at}"
+  }
+
+  address = hex_digits(digits(found.address, on.address_bits))
+  payload = found.payload.map(byte => hex_digits(digits(byte, 8))).join("")
+  words = "repair      sync errors {found.sync_errors}, {damage}: address 0x{address}, "
+    + "length {payload.size / 2}"
+    + if payload.is_empty() { "" } else { ", payload {payload}" }
+
+  ("{found.start}", "{found.end - found.start}", words)
+}
+
+fn repair_totals(findings: [Finding], unexplained: Int) -> Text {
+  repairs = findings.filter_map(finding => if finding is :repaired(found) { found } else { none })
+  flips = repairs.count(found => found.damage.kind == :flipped)
+  left = unexplained - repairs.sum(found => found.end - found.start)
+  "repairs: {grouped(flips)} flipped, {grouped(repairs.size - flips)} dropped, "
+    + "{grouped(findings.size - repairs.size)} ambiguous; bits still unexplained: {grouped(left)}\n"
+}
+
 // Whether a file that's given without `--text` should be warned about.
 pub fn model_warns(file: [u8]) -> Bool {
   text = (file.strip_prefix("\u{feff}") else file).replace("\r", "\n")
@@ -60,10 +87,11 @@ pub fn model_warns(file: [u8]) -> Bool {
   symbols.size > 0 and symbols.all(symbol => symbol is '0' | '1')
 }
 
-pub fn model_listing(text: Str, on: Bus, max_errors: Int) -> Text {
+pub fn model_listing(text: Str, on: Bus, max_errors: Int, repairs: Bool = false) -> Text {
   timeline = model(text, on, max_errors)
   spans = Map.of(timeline.spans, span => (Int(span.start()), span))
   false_syncs = Map.of(timeline.false_syncs, rejected => (Int(rejected.start), rejected))
+  findings: List<Finding> = if repairs { model_findings(text, on, max_errors) } else { [] }
 
   var rows: List<(Text, Text, Text)> = [("offset", "bits", "what")]
   for offset in 0..text.size {
@@ -74,6 +102,10 @@ pub fn model_listing(text: Str, on: Bus, max_errors: Int) -> Text {
     if false_syncs.get(offset) is some(rejected) {
       why = reason_words(rejected, text, on)
       rows.push(("{offset}", "-", "false sync  sync errors {rejected.errors}, {why}"))
+    }
+
+    if findings.first_where(each => each.start() == offset) is some(finding) {
+      rows.push(finding_row(finding, on))
     }
   }
 
@@ -88,5 +120,6 @@ pub fn model_listing(text: Str, on: Bus, max_errors: Int) -> Text {
   unexplained = text.size - frames.sum(span => span.end() - span.start())
   listing.add("{counted(frames.size, "frame")}, {counted(spans.size - frames.size, "gap")}, ")
   listing.add("{counted(false_syncs.size, "false sync")}; ")
-  listing + "unexplained bits: {grouped(unexplained)} of {grouped(text.size)}\n"
+  listing.add("unexplained bits: {grouped(unexplained)} of {grouped(text.size)}\n")
+  if repairs { listing + repair_totals(findings, unexplained) } else { listing }
 }
