@@ -32,7 +32,10 @@ pub fn find(spans: [Span], capture: Capture, bus: Bus, max_errors: Errors) -> Li
   for span in spans {
     :gap(gap_start, gap_end) = span else continue
     var start = gap_start
-    while start < gap_end {
+    loop {
+      start = suspects.next_start(capture, bus.sync_word, max_errors, start, gap_end)
+      if start == gap_end { break }
+
       site = Site { capture, bus, max_errors, start, gap_end }
       if choose(site, suspects.at(site)) is some(finding) {
         start = finding.end()
