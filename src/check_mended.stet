@@ -27,3 +27,19 @@ pub fn Checker.mismatch(
 
   @crc.finish(register) ^ damage.mended_field(capture, end, @crc.width)
 }
+
+// What flipping one bit does to a mismatch. A CRC is linear, so that depends only on how many of
+// the frame's bits come after it, which is the index here.
+pub fn Checker.flip_effects(self, count: Size) -> List<u32> {
+  var effects = List<u32>(), register = @polynomial()
+  for distance in 0..count {
+    if distance < @crc.width {
+      effects.push(u32(1) << distance)
+    } else {
+      effects.push(register >> (32 - @crc.width))
+      register = shift_in(register, 0, @polynomial())
+    }
+  }
+
+  effects
+}

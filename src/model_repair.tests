@@ -1,14 +1,15 @@
 // A slow model of --repair, from the ticket's words. At each offset of each gap, it undoes every
 // possible damage in the capture's digits, and asks whether a frame is then there.
+import sim
 import ./bus { Bus }
 import ./capture { from_text }
 import ./damage { Damage, Kind }
 import ./fit { Repair }
 import ./model { model }
 import ./repair { Finding }
-import ./sender { digits, flipped, number, packed }
+import ./sender { digits, dropped, flipped, frame_digits, number, packed }
 import ./timeline { resync }
-import ./traffic { FewPieces, any_max_errors, any_short_bus, any_short_traffic }
+import ./traffic { FewPieces, any_bus, any_max_errors, any_short_bus, any_short_traffic }
 
 fn differences(a: Str, b: Str) -> Int {
   var count = 0
@@ -92,11 +93,23 @@ pub fn model_findings(text: Str, on: Bus, max_errors: Int) -> List<Finding> {
   findings
 }
 
-test "damaged traffic gives the model's repairs" (pieces: FewPieces) {
-  on = any_short_bus()
-  text = any_short_traffic(pieces, on)
-  max_errors = any_max_errors()
+fn compare_with_model(text: Str, on: Bus, max_errors: Int) {
   capture = from_text(text)
   expect repair.find(resync(capture, on, max_errors).spans, capture, on, max_errors)
     == model_findings(text, on, max_errors)
+}
+
+test "damaged traffic gives the model's repairs" (pieces: FewPieces) {
+  on = any_short_bus()
+  compare_with_model(any_short_traffic(pieces, on), on, any_max_errors())
+}
+
+test "a long frame gives the model's repairs" (is_drop: Bool) {
+  set_time_limit(120s)
+  on = Bus { ..any_bus(), sync_word: 0x1acf_fc1d, length_bits: 9, max_length: 511 }
+  size = sim.one_of([Sim.below(40), Sim.below(40), Sim.below(256), 256, 257])
+  payload = List.filled_by(size, _ => u8(sim.one_of([0, 0, 0xff, Sim.below(256)])))
+  sent = frame_digits(on, 1, payload)
+  at = Sim.below(sim.one_of([sent.size, min(sent.size, 80)]))
+  compare_with_model(if is_drop { dropped(sent, at) } else { flipped(sent, at) }, on, 0)
 }

@@ -28,6 +28,7 @@ pub fn Finding.end(self) -> Int {
 
 // The findings are in order of offset.
 pub fn find(spans: [Span], capture: Capture, bus: Bus, max_errors: Errors) -> List<Finding> {
+  effects = suspects.effects_on(bus)
   var findings = List<Finding>()
   for span in spans {
     :gap(gap_start, gap_end) = span else continue
@@ -37,7 +38,7 @@ pub fn find(spans: [Span], capture: Capture, bus: Bus, max_errors: Errors) -> Li
       if start == gap_end { break }
 
       site = Site { capture, bus, max_errors, start, gap_end }
-      if choose(site, suspects.at(site)) is some(finding) {
+      if choose(site, suspects.at(site, effects)) is some(finding) {
         start = finding.end()
         findings.push(finding)
       } else {

@@ -1,5 +1,6 @@
 // Narrows the search for repairs to the offsets and the damages that are worth trying.
-import ./capture { Capture }
+import ./bus { Bus }
+import ./capture { Capture, Position }
 import ./damage { Damage, Kind, mend }
 import ./fit { Site, max_repair_length }
 import ./sync { Errors, sync_bits }
@@ -35,7 +36,15 @@ inline fn is_near(word: u32, sync_word: u32, max_errors: Errors) -> Bool {
   (in_step.count_ones() <= max(max_errors, 1)) | (in_step >> 1 < early & (0 -% early))
 }
 
-pub fn at(site: Site) -> List<Damage> {
+// The effect of flipping each bit of the longest frame that's repaired, counting back from its end.
+pub fn effects_on(bus: Bus) -> List<u32> {
+  header_bits = bus.address_bits + bus.length_bits
+  bus.checker.flip_effects(header_bits + 8 * max_repair_length + bus.checker.crc.width)
+}
+
+// Returns every damage that might fit, in no special order. Drops from one run of equal bits give
+// the same frame, so only the first after the sync word is listed.
+pub fn at(site: Site, effects: [u32]) -> List<Damage> {
   var suspects = List<Damage>()
   word = site.capture.word(site.start)
   for offset in 0..sync_bits {
@@ -48,10 +57,64 @@ pub fn at(site: Site) -> List<Damage> {
 
   if (word ^ site.bus.sync_word).count_ones() > site.max_errors { return suspects }
 
-  end = site.payload_start() + 8 * max_repair_length + site.bus.checker.crc.width
-  for at in site.header_start()..min(end, site.gap_end + 1) {
-    for kind in kinds { suspects.push(Damage { at, kind }) }
+  // This run begins in the sync word, which can't be mended if it has errors.
+  header_start = site.header_start()
+  suspects.push(Damage { at: header_start, kind: :dropped(site.capture.bit(header_start - 1)) })
+
+  // Each of these gives a length of its own, and so has to be checked on its own.
+  for at in site.length_start()..site.payload_start() {
+    suspects.push(Damage { at, kind: :flipped })
+    suspects.push(drop_starting_run(site.capture, at))
   }
 
+  // A drop in the address puts the length out of step, and one after the length doesn't.
+  add_flips(edit suspects, site, effects)
+  add_drops(edit suspects, site, effects, header_start, site.length_start())
+  add_drops(edit suspects, site, effects, site.payload_start(), site.gap_end + 1)
   suspects
+}
+
+// The drop at `at` of a bit that differs from the one before it.
+inline fn drop_starting_run(capture: Capture, at: Position) -> Damage {
+  require at > 0
+
+  Damage { at, kind: :dropped(1 - capture.bit(at - 1)) }
+}
+
+// Adds the flips that would cancel the mismatch of the frame as it stands.
+fn add_flips(edit suspects: List<Damage>, site: Site, effects: [u32]) {
+  // Mending the sync word leaves the rest as it stands.
+  in_sync_word = Damage { at: site.start, kind: :flipped }
+  check_start = site.check_start(in_sync_word) else return
+  end = check_start + site.bus.checker.crc.width
+  mismatch = site.bus.checker.mismatch(site.capture, in_sync_word, site.header_start(), check_start)
+  for at in site.header_start()..end {
+    if effects[end - 1 - at] == mismatch { suspects.push(Damage { at, kind: :flipped }) }
+  }
+}
+
+// Adds the drops from `from` up to `until` that would leave no mismatch. They must all give one
+// length. Moving a drop on by a bit flips at most one mended bit, so only one CRC is worked out.
+fn add_drops(
+  edit suspects: List<Damage>,
+  site: Site,
+  effects: [u32],
+  from: Position,
+  until: Position,
+) {
+  var previous = site.capture.bit(from - 1)
+  repeated = Damage { at: from, kind: :dropped(previous) }
+  check_start = site.check_start(repeated) else return
+  end = check_start + site.bus.checker.crc.width
+
+  // The mismatch if the bit before `at` was sent twice.
+  var mismatch = site.bus.checker.mismatch(site.capture, repeated, site.header_start(), check_start)
+  for at in from..min(until, end) {
+    effect = effects[end - 1 - at]
+    if effect == mismatch { suspects.push(drop_starting_run(site.capture, at)) }
+
+    bit = site.capture.bit(at)
+    mismatch ^= effect * u32(bit ^ previous)
+    previous = bit
+  }
 }
