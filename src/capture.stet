@@ -221,6 +221,21 @@ proof fn bit_across(first: u32, second: u32, offset: Int, k: Int) {
     }
 }
 
+// Two fields are equal if their bits are.
+pub proof fn same_field_bits(a: u32, b: u32, width: Width) {
+  require u64(a) >> width == 0, u64(b) >> width == 0
+  require every k in 0..width { (a >> (width - 1 - k)) & 1 == (b >> (width - 1 - k)) & 1 }
+  claim a == b
+
+  prove every k in 0..32 { (a >> (31 - k)) & 1 == (b >> (31 - k)) & 1 } by {
+    prove if k >= 32 - width {
+      (a >> (width - 1 - (k + width - 32))) & 1 == (b >> (width - 1 - (k + width - 32))) & 1
+    }
+  }
+
+  same_bits(a, b)
+}
+
 proof fn same_bits(a: u32, b: u32) {
   require every k in 0..32 { (a >> (31 - k)) & 1 == (b >> (31 - k)) & 1 }
   claim a == b

@@ -1,8 +1,8 @@
 // Works out a check field: a CRC over any run of bits, taken in the order that they were sent.
-part check_index, check_mended, proofs/check
+part check_index, check_mended, proofs/check, proofs/check_mended
 
 import ./capture { Capture, Position, Width }
-import ./damage { Damage }
+import ./damage { Damage, bit_is_restored }
 
 // A CRC as the catalogs give it. The polynomial leaves out its highest term.
 pub data Crc { width: Width, polynomial: u32, initial: u32 = 0, final_xor: u32 = 0 }

@@ -1,6 +1,17 @@
 // Checks a frame as it would be with one damaged bit undone.
 part of check
 
+// The CRC of the mended bits from `start` up to `end`, worked out a bit at a time.
+pub spec fn Crc.of_mended(
+  self,
+  capture: Capture,
+  damage: Damage,
+  start: Position,
+  end: Int,
+) -> u32 {
+  @finish(after_mended(@at_top(@initial), capture, damage, start, end, @at_top(@polynomial)))
+}
+
 // Returns the bits in which the check field at `end` differs from the CRC of the run from `start`
 // up to it, once the damage is undone. So it's 0 if the field verifies.
 pub fn Checker.mismatch(
@@ -11,12 +22,28 @@ pub fn Checker.mismatch(
   end: Position,
 ) -> u32 {
   require start <= end
+  claim result
+    == @crc.of_mended(capture, damage, start, end) ^ damage.mended_field(capture, end, @crc.width)
+  claim (result == 0)
+    == (@crc.of_mended(capture, damage, start, end)
+      == damage.mended_field(capture, end, @crc.width))
 
   polynomial = @polynomial()
   var register = @crc.at_top(@crc.initial), at = start
+  spec initial = register
   while at < end {
+    invariant start <= at <= end
+    invariant register == after_mended(initial, capture, damage, start, at, polynomial)
+
     if at + 8 <= end {
       byte = u8(damage.mended_field(capture, at, 8))
+      prove every k in 0..8 { damage.mended_bit(capture, at + k) == (byte >> (7 - k)) & 1 }
+      prove every k in 0..9 {
+        after_mended(initial, capture, damage, start, at + k, polynomial)
+          == shifted_in(register, byte, k, polynomial)
+      }
+
+      proof table_takes_a_byte(register, byte, polynomial)
       register = (register <<% 8) ^ @table[u8(register >> 24) ^ byte]
       at += 8
     } else {
@@ -31,6 +58,8 @@ pub fn Checker.mismatch(
 // What flipping one bit does to a mismatch. A CRC is linear, so that depends only on how many of
 // the frame's bits come after it, which is the index here.
 pub fn Checker.flip_effects(self, count: Size) -> List<u32> {
+  claim result.size == count
+
   var effects = List<u32>(), register = @polynomial()
   for distance in 0..count {
     if distance < @crc.width {

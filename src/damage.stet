@@ -1,6 +1,6 @@
 // One flipped or dropped bit, and how a capture reads once that's undone. Offsets here are those of
 // the mended bits, so past a drop they're one more than the capture's.
-import ./capture { Capture, Position, Width }
+import ./capture { Capture, Position, Width, same_field_bits }
 
 pub type Bit = u8 where it <= 1
 pub type Kind = flipped | dropped(Bit)
@@ -24,6 +24,8 @@ pub inline fn Damage.mended_bit(self, capture: Capture, at: Int) -> u8 {
 
 // Returns the 32 mended bits that start at any offset, with the first as the highest.
 pub inline fn Damage.mended_word(self, capture: Capture, at: Position) -> u32 {
+  claim every k in 0..32 { (result >> (31 - k)) & 1 == @mended_bit(capture, at + k) }
+
   if at > @at { return capture.word(at - @lost_bits()) }
   if at + 32 <= @at { return capture.word(at) }
   mend(capture.word(at), @at - at, @kind)
@@ -32,6 +34,16 @@ pub inline fn Damage.mended_word(self, capture: Capture, at: Position) -> u32 {
 // Undoes damage that's `offset` bits into a word. A dropped bit pushes the word's last one out.
 pub inline fn mend(word: u32, offset: Int, kind: Kind) -> u32 {
   require 0 <= offset < 32
+  claim every k in 0..32 {
+    (result >> (31 - k)) & 1
+      == if k < offset {
+        (word >> (31 - k)) & 1
+      } else if kind is :dropped(bit) {
+        if k == offset { u32(bit) } else { (word >> (32 - k)) & 1 }
+      } else {
+        ((word >> (31 - k)) & 1) ^ u32(k == offset)
+      }
+  }
 
   place = u32(1) << (31 - offset)
   after = place - 1
@@ -44,5 +56,47 @@ pub inline fn mend(word: u32, offset: Int, kind: Kind) -> u32 {
 
 // Returns the number that `width` mended bits make, with the first as the highest.
 pub inline fn Damage.mended_field(self, capture: Capture, at: Position, width: Width) -> u32 {
+  claim u64(result) >> width == 0
+  claim every k in 0..width {
+    (result >> (width - 1 - k)) & 1 == @mended_bit(capture, at + k)
+  }
+
   @mended_word(capture, at) >> (32 - width)
+}
+
+// The capture is what this damage leaves of the bits that were sent.
+pub spec fn Damage.turns(self, sent: Capture, capture: Capture) -> Bool {
+  match @kind {
+    :flipped => sent.size == capture.size
+      and every at in 0..capture.size { (capture.bit(at) != sent.bit(at)) == (at == @at) }
+    :dropped(bit) => sent.size == capture.size + 1
+      and sent.bit(@at) == bit
+      and every at in 0..capture.size {
+        capture.bit(at) == sent.bit(if at < @at { at } else { at + 1 })
+      }
+  }
+}
+
+pub proof fn bit_is_restored(damage: Damage, sent: Capture, capture: Capture, at: Int) {
+  require damage.turns(sent, capture), damage.at < sent.size, 0 <= at < sent.size
+  claim damage.mended_bit(capture, at) == sent.bit(at)
+
+  prove if at > damage.at and damage.kind is :dropped(_) { capture.bit(at - 1) == sent.bit(at) }
+}
+
+pub proof fn field_is_restored(
+  damage: Damage,
+  sent: Capture,
+  capture: Capture,
+  at: Position,
+  width: Width,
+) {
+  require damage.turns(sent, capture), damage.at < sent.size, at + width <= sent.size
+  claim damage.mended_field(capture, at, width) == sent.field(at, width)
+
+  prove every k in 0..width { damage.mended_bit(capture, at + k) == sent.bit(at + k) } by {
+    bit_is_restored(damage, sent, capture, at + k)
+  }
+
+  same_field_bits(damage.mended_field(capture, at, width), sent.field(at, width), width)
 }

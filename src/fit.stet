@@ -1,7 +1,11 @@
 // Decides whether undoing one damage gives a frame, and reads what that frame says.
+part fit_rules
+
 import ./bus { Bus }
 import ./capture { Capture, Position }
-import ./damage { Damage }
+import ./check { crc_is_restored }
+import ./damage { Damage, field_is_restored }
+import ./frame { address_at, end_at, length_at, payload_start_at, verifies }
 import ./sync { Errors, sync_bits }
 
 // The longest payload that's repaired, in bytes.
@@ -15,7 +19,7 @@ pub data Repair {
   sync_errors: Errors,  // Those that are left after the repair.
   address: u32,
   payload: List<u8>,
-}
+} where payload.size <= max_repair_length
 
 // An offset where a frame might start, and the end of the gap that it's in.
 pub data Site {
@@ -46,6 +50,9 @@ pub fn Site.check_start(self, damage: Damage) -> Position? {
 
 // Returns the frame that undoing the damage gives, if that fits here.
 pub fn Site.repair(self, damage: Damage) -> Repair? {
+  claim (result is not none) == @fits(damage)
+  claim if result is some(repair) { repair.damage == damage and repair.is_read_from(self) }
+
   sync_errors = (damage.mended_word(@capture, @start) ^ @bus.sync_word).count_ones()
   allowed_errors = if damage.at < @header_start() { 0 } else { @max_errors }
   if sync_errors > allowed_errors { return none }

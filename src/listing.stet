@@ -10,7 +10,7 @@ import ./capture { Capture, Width }
 import ./damage { Damage }
 import ./fit { Repair }
 import ./frame { Frame, payload_at, payload_start_at }
-import ./repair { Finding }
+import ./repair { Finding, are_apart }
 import ./timeline { FalseSync, Span, Timeline, in_order, tile }
 
 // Displaced frames can be many and can share bits, so whole payloads could dwarf the capture.
@@ -22,6 +22,7 @@ const max_displaced_bytes = 256
 pub fn print(timeline: Timeline, repairs: [Finding]?, capture: Capture, bus: Bus) {
   proved require tile(timeline.spans, capture.size) and in_order(timeline.false_syncs)
   proved require every rejected in timeline.false_syncs { rejected.fits(capture) }
+  proved require if repairs is some(findings) { are_apart(findings) }
   claim io.printed() == text_of(timeline, repairs, capture, bus)
 
   width = max("{capture.size}".size, "offset".size)
@@ -36,6 +37,12 @@ pub fn print(timeline: Timeline, repairs: [Finding]?, capture: Capture, bus: Bus
       (at < listed) == (index > 0 and rejected.start < timeline.spans[index - 1].end())
     }
 
+    // So are the findings.
+    invariant shown <= findings.size
+    invariant every at, finding in findings {
+      (at < shown) == (index > 0 and finding.start() < timeline.spans[index - 1].end())
+    }
+
     invariant io.printed()
       == heading(capture)
         + sections(timeline.spans[..index], timeline.false_syncs, findings, capture, bus)
@@ -46,6 +53,18 @@ pub fn print(timeline: Timeline, repairs: [Finding]?, capture: Capture, bus: Bus
     loop {
       invariant first <= listed <= timeline.false_syncs.size
       invariant every at in first..listed { span.covers(timeline.false_syncs[at].start) }
+      invariant first_shown <= shown <= findings.size
+      invariant every at in first_shown..shown { span.covers(findings[at].start()) }
+
+      // Neither list has got ahead of the other.
+      invariant if first < listed and shown < findings.size {
+        timeline.false_syncs[listed - 1].start <= findings[shown].start()
+      }
+
+      invariant if first_shown < shown and listed < timeline.false_syncs.size {
+        findings[shown - 1].start() < timeline.false_syncs[listed].start
+      }
+
       invariant io.printed()
         == heading(capture)
           + sections(timeline.spans[..index], timeline.false_syncs, findings, capture, bus)
@@ -72,6 +91,7 @@ pub fn print(timeline: Timeline, repairs: [Finding]?, capture: Capture, bus: Bus
     }
 
     proof filter_is_a_slice(timeline.false_syncs, span, first, listed)
+    proof findings_are_a_slice(findings, span, first_shown, shown)
   }
 
   Stdout.write(totals(timeline, capture))
@@ -89,6 +109,18 @@ proof fn filter_is_a_slice(false_syncs: [FalseSync], span: Span, first: Int, end
   last = false_syncs.size - 1
   if last >= 0 {
     filter_is_a_slice(false_syncs[..last], span, min(first, last), min(end, last))
+  }
+}
+
+// The same goes for its findings.
+proof fn findings_are_a_slice(findings: [Finding], span: Span, first: Int, end: Int) {
+  require 0 <= first <= end <= findings.size
+  require every at, finding in findings { span.covers(finding.start()) == (first <= at < end) }
+  claim found_in(span, findings) == findings[first..end]
+
+  last = findings.size - 1
+  if last >= 0 {
+    findings_are_a_slice(findings[..last], span, min(first, last), min(end, last))
   }
 }
 
@@ -219,15 +251,24 @@ fn totals(timeline: Timeline, capture: Capture) -> Text {
 }
 
 fn repair_totals(spans: [Span], findings: [Finding], capture: Capture) -> Text {
-  proved require tile(spans, capture.size)
+  proved require tile(spans, capture.size) and are_apart(findings)
   claim result == repair_totals_line(spans, findings, capture)
 
   var flipped = 0, dropped = 0, ambiguous = 0, bits_left = 0
-  for span in spans {
+  for index, span in spans {
+    spec covered = if index == 0 { 0 } else { spans[index - 1].end() }
+
+    invariant 0 <= bits_left <= covered and bits_left + bits_in_frames(spans[..index]) == covered
+
     if span is :gap(start, end) { bits_left += end - start }
   }
 
-  for finding in findings {
+  spec gap_bits = bits_left
+  for index, finding in findings {
+    spec taken = if index == 0 { 0 } else { findings[index - 1].end() }
+
+    invariant gap_bits - taken <= bits_left <= gap_bits
+
     match finding {
       :repaired(repair) => {
         if repair.damage.kind is :flipped { flipped += 1 } else { dropped += 1 }

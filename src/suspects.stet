@@ -16,6 +16,9 @@ pub fn next_start(
   from: Size,
   gap_end: Size,
 ) -> Size {
+  require from <= gap_end
+  claim from <= result <= gap_end
+
   for first in from..gap_end by 32 {
     bits = u64(capture.word(first)) << 32 | u64(capture.word(first + 32))
     for offset in 0..32 {
@@ -36,8 +39,14 @@ inline fn is_near(word: u32, sync_word: u32, max_errors: Errors) -> Bool {
   (in_step.count_ones() <= max(max_errors, 1)) | (in_step >> 1 < early & (0 -% early))
 }
 
+pub spec fn are_effects_on(effects: [u32], bus: Bus) -> Bool {
+  effects.size == bus.address_bits + bus.length_bits + 8 * 256 + bus.checker.crc.width
+}
+
 // The effect of flipping each bit of the longest frame that's repaired, counting back from its end.
 pub fn effects_on(bus: Bus) -> List<u32> {
+  claim are_effects_on(result, bus)
+
   header_bits = bus.address_bits + bus.length_bits
   bus.checker.flip_effects(header_bits + 8 * max_repair_length + bus.checker.crc.width)
 }
@@ -45,6 +54,8 @@ pub fn effects_on(bus: Bus) -> List<u32> {
 // Returns every damage that might fit, in no special order. Drops from one run of equal bits give
 // the same frame, so only the first after the sync word is listed.
 pub fn at(site: Site, effects: [u32]) -> List<Damage> {
+  proved require are_effects_on(effects, site.bus)
+
   var suspects = List<Damage>()
   word = site.capture.word(site.start)
   for offset in 0..sync_bits {
@@ -83,6 +94,8 @@ inline fn drop_starting_run(capture: Capture, at: Position) -> Damage {
 
 // Adds the flips that would cancel the mismatch of the frame as it stands.
 fn add_flips(edit suspects: List<Damage>, site: Site, effects: [u32]) {
+  proved require are_effects_on(effects, site.bus)
+
   // Mending the sync word leaves the rest as it stands.
   in_sync_word = Damage { at: site.start, kind: :flipped }
   check_start = site.check_start(in_sync_word) else return
@@ -102,6 +115,8 @@ fn add_drops(
   from: Position,
   until: Position,
 ) {
+  proved require are_effects_on(effects, site.bus) and from >= site.header_start()
+
   var previous = site.capture.bit(from - 1)
   repeated = Damage { at: from, kind: :dropped(previous) }
   check_start = site.check_start(repeated) else return
