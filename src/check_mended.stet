@@ -12,6 +12,16 @@ pub spec fn Crc.of_mended(
   @finish(after_mended(@at_top(@initial), capture, damage, start, end, @at_top(@polynomial)))
 }
 
+pub spec fn Crc.mismatch_of(
+  self,
+  capture: Capture,
+  damage: Damage,
+  start: Position,
+  end: Position,
+) -> u32 {
+  @of_mended(capture, damage, start, end) ^ damage.mended_field(capture, end, @width)
+}
+
 // Returns the bits in which the check field at `end` differs from the CRC of the run from `start`
 // up to it, once the damage is undone. So it's 0 if the field verifies.
 pub fn Checker.mismatch(
@@ -22,8 +32,7 @@ pub fn Checker.mismatch(
   end: Position,
 ) -> u32 {
   require start <= end
-  claim result
-    == @crc.of_mended(capture, damage, start, end) ^ damage.mended_field(capture, end, @crc.width)
+  claim result == @crc.mismatch_of(capture, damage, start, end)
   claim (result == 0)
     == (@crc.of_mended(capture, damage, start, end)
       == damage.mended_field(capture, end, @crc.width))
@@ -55,13 +64,22 @@ pub fn Checker.mismatch(
   @crc.finish(register) ^ damage.mended_field(capture, end, @crc.width)
 }
 
+// The bit is in the check field if fewer than its width come after it, and else in the CRC's run.
+pub spec fn Crc.flip_effect(self, distance: Int) -> u32 {
+  if distance < @width { return u32(1) << max(distance, 0) }
+  after_zeros(@at_top(@polynomial), distance - @width, @at_top(@polynomial)) >> (32 - @width)
+}
+
 // What flipping one bit does to a mismatch. A CRC is linear, so that depends only on how many of
 // the frame's bits come after it, which is the index here.
 pub fn Checker.flip_effects(self, count: Size) -> List<u32> {
   claim result.size == count
+  claim every distance, effect in result { effect == @crc.flip_effect(distance) }
 
   var effects = List<u32>(), register = @polynomial()
   for distance in 0..count {
+    invariant register == after_zeros(@polynomial(), distance - @crc.width, @polynomial())
+
     if distance < @crc.width {
       effects.push(u32(1) << distance)
     } else {

@@ -59,3 +59,111 @@ pub proof fn crc_is_restored(
     crc.at_top(crc.polynomial),
   )
 }
+
+proof fn runs_agree(
+  register: u32,
+  capture: Capture,
+  a: Damage,
+  b: Damage,
+  start: Position,
+  end: Int,
+  polynomial: u32,
+) {
+  require agree(capture, a, b, start, end)
+  claim after_mended(register, capture, a, start, end, polynomial)
+    == after_mended(register, capture, b, start, end, polynomial)
+
+  if start < end {
+    runs_agree(register, capture, a, b, start, end - 1, polynomial)
+  }
+}
+
+proof fn bits_differ_by_the_polynomial(register: u32, polynomial: u32) {
+  claim shift_in(register, 0, polynomial) ^ shift_in(register, 1, polynomial) == polynomial
+  claim shift_in(register, 1, polynomial) ^ shift_in(register, 0, polynomial) == polynomial
+}
+
+// The odd bit puts the polynomial between the two registers, and each later bit shifts that on.
+proof fn runs_differ_by_a_flip(
+  register: u32,
+  capture: Capture,
+  a: Damage,
+  b: Damage,
+  start: Position,
+  end: Position,
+  odd: Int,
+  polynomial: u32,
+) {
+  require start <= odd < end, differ_only_at(capture, a, b, start, end, odd)
+  claim after_mended(register, capture, a, start, end, polynomial)
+      ^ after_mended(register, capture, b, start, end, polynomial)
+    == after_zeros(polynomial, end - 1 - odd, polynomial)
+
+  first = after_mended(register, capture, a, start, end - 1, polynomial)
+  second = after_mended(register, capture, b, start, end - 1, polynomial)
+  if odd == end - 1 {
+    runs_agree(register, capture, a, b, start, end - 1, polynomial)
+    bits_differ_by_the_polynomial(first, polynomial)
+  } else {
+    runs_differ_by_a_flip(register, capture, a, b, start, end - 1, odd, polynomial)
+    prove a.mended_bit(capture, end - 1) == b.mended_bit(capture, end - 1)
+    shifts_differ_by_a_zero(first, second, a.mended_bit(capture, end - 1), polynomial)
+  }
+}
+
+pub proof fn mismatches_agree(
+  crc: Crc,
+  capture: Capture,
+  a: Damage,
+  b: Damage,
+  start: Position,
+  end: Position,
+) {
+  require start <= end, agree(capture, a, b, start, end + crc.width)
+  claim crc.mismatch_of(capture, a, start, end) == crc.mismatch_of(capture, b, start, end)
+
+  runs_agree(crc.at_top(crc.initial), capture, a, b, start, end, crc.at_top(crc.polynomial))
+  fields_agree(capture, a, b, end, crc.width)
+}
+
+proof fn differences_add_up(crc: Crc, a: u32, b: u32, a_field: u32, b_field: u32) {
+  claim if a == b {
+    crc.finish(b) ^ b_field == (crc.finish(a) ^ a_field) ^ (a_field ^ b_field)
+  }
+
+  claim if a_field == b_field {
+    crc.finish(b) ^ b_field == (crc.finish(a) ^ a_field) ^ ((a ^ b) >> (32 - crc.width))
+  }
+}
+
+pub proof fn mismatches_differ_by_a_flip(
+  crc: Crc,
+  capture: Capture,
+  a: Damage,
+  b: Damage,
+  start: Position,
+  end: Position,
+  odd: Int,
+) {
+  require start <= end, start <= odd < end + crc.width
+  require differ_only_at(capture, a, b, start, end + crc.width, odd)
+  claim crc.mismatch_of(capture, b, start, end)
+    == crc.mismatch_of(capture, a, start, end) ^ crc.flip_effect(end + crc.width - 1 - odd)
+
+  (initial, polynomial) = (crc.at_top(crc.initial), crc.at_top(crc.polynomial))
+  differences_add_up(
+    crc,
+    after_mended(initial, capture, a, start, end, polynomial),
+    after_mended(initial, capture, b, start, end, polynomial),
+    a.mended_field(capture, end, crc.width),
+    b.mended_field(capture, end, crc.width),
+  )
+
+  if odd < end {
+    runs_differ_by_a_flip(initial, capture, a, b, start, end, odd, polynomial)
+    fields_agree(capture, a, b, end, crc.width)
+  } else {
+    runs_agree(initial, capture, a, b, start, end, polynomial)
+    fields_differ_by_a_bit(capture, a, b, end, crc.width, odd)
+  }
+}
