@@ -1,7 +1,10 @@
 // Narrows the search for repairs to the offsets and the damages that are worth trying.
+part proofs/suspects
+
 import ./bus { Bus }
-import ./capture { Capture, Position }
-import ./damage { Damage, Kind, mend }
+import ./capture { Capture, Position, word_across }
+import ./check { mismatches_agree, mismatches_differ_by_a_flip }
+import ./damage { Damage, Kind, fields_agree, mend }
 import ./fit { Site, max_repair_length }
 import ./sync { Errors, sync_bits }
 
@@ -18,10 +21,18 @@ pub fn next_start(
 ) -> Size {
   require from <= gap_end
   claim from <= result <= gap_end
+  claim every start in from..result { not is_near(capture.word(start), sync_word, max_errors) }
 
   for first in from..gap_end by 32 {
+    invariant every start in from..first { not is_near(capture.word(start), sync_word, max_errors) }
+
     bits = u64(capture.word(first)) << 32 | u64(capture.word(first + 32))
     for offset in 0..32 {
+      invariant every start in from..first + offset {
+        not is_near(capture.word(start), sync_word, max_errors)
+      }
+
+      proof word_across(capture, first, offset)
       if is_near(u32.wrap(bits >> (32 - offset)), sync_word, max_errors) {
         return min(first + offset, gap_end)
       }
@@ -33,7 +44,7 @@ pub fn next_start(
 
 // A drop leaves the bits before it in step with the sync word, and those after it one bit early. So
 // no bit that's wrong in step comes before the last one that's wrong a bit early.
-inline fn is_near(word: u32, sync_word: u32, max_errors: Errors) -> Bool {
+pub inline fn is_near(word: u32, sync_word: u32, max_errors: Errors) -> Bool {
   in_step = word ^ sync_word
   early = ((word >> 1) ^ sync_word) | 1 << 31
   (in_step.count_ones() <= max(max_errors, 1)) | (in_step >> 1 < early & (0 -% early))
@@ -41,6 +52,7 @@ inline fn is_near(word: u32, sync_word: u32, max_errors: Errors) -> Bool {
 
 pub spec fn are_effects_on(effects: [u32], bus: Bus) -> Bool {
   effects.size == bus.address_bits + bus.length_bits + 8 * 256 + bus.checker.crc.width
+    and every distance, effect in effects { effect == bus.checker.crc.flip_effect(distance) }
 }
 
 // The effect of flipping each bit of the longest frame that's repaired, counting back from its end.
@@ -55,34 +67,86 @@ pub fn effects_on(bus: Bus) -> List<u32> {
 // the same frame, so only the first after the sync word is listed.
 pub fn at(site: Site, effects: [u32]) -> List<Damage> {
   proved require are_effects_on(effects, site.bus)
-
-  var suspects = List<Damage>()
-  word = site.capture.word(site.start)
-  for offset in 0..sync_bits {
-    for kind in kinds {
-      if mend(word, offset, kind) == site.bus.sync_word {
-        suspects.push(Damage { at: site.start + offset, kind })
-      }
-    }
+  claim every damage: Damage {
+    if site.fits(damage) and not site.continues_a_run(damage) { result.has(damage) }
   }
 
-  if (word ^ site.bus.sync_word).count_ones() > site.max_errors { return suspects }
+  var suspects = in_sync_word(site)
+  if (site.capture.word(site.start) ^ site.bus.sync_word).count_ones() > site.max_errors {
+    return suspects
+  }
 
   // This run begins in the sync word, which can't be mended if it has errors.
   header_start = site.header_start()
-  suspects.push(Damage { at: header_start, kind: :dropped(site.capture.bit(header_start - 1)) })
+  suspects.push(drop_within_run(site.capture, header_start))
+
+  spec before = suspects
 
   // Each of these gives a length of its own, and so has to be checked on its own.
   for at in site.length_start()..site.payload_start() {
-    suspects.push(Damage { at, kind: :flipped })
+    invariant every damage in before { suspects.has(damage) }
+    invariant every done in site.length_start()..at {
+      suspects.has(flip_at(done)) and suspects.has(drop_starting_run(site.capture, done))
+    }
+
+    suspects.push(flip_at(at))
     suspects.push(drop_starting_run(site.capture, at))
   }
 
   // A drop in the address puts the length out of step, and one after the length doesn't.
-  add_flips(edit suspects, site, effects)
-  add_drops(edit suspects, site, effects, header_start, site.length_start())
-  add_drops(edit suspects, site, effects, site.payload_start(), site.gap_end + 1)
+  suspects.append(flips(site, effects))
+  suspects.append(drops(site, effects, header_start, site.length_start()))
+  suspects.append(drops(site, effects, site.payload_start(), site.gap_end + 1))
+  proof that_is_all(site, suspects)
   suspects
+}
+
+// Returns the damages that would leave the sync word exact.
+fn in_sync_word(site: Site) -> List<Damage> {
+  claim every damage: Damage {
+    if site.fits(damage) and damage.at < site.header_start() { result.has(damage) }
+  }
+
+  var found = List<Damage>()
+  word = site.capture.word(site.start)
+  prove every damage: Damage {
+    if site.fits(damage) and damage.at < site.header_start() {
+      mend(word, damage.at - site.start, damage.kind) == site.bus.sync_word
+    }
+  } by {
+    no_errors_is_exact(damage.mended_word(site.capture, site.start), site.bus.sync_word)
+  }
+
+  for offset in 0..sync_bits {
+    invariant every damage: Damage {
+      if site.fits(damage) and damage.at < site.start + offset { found.has(damage) }
+    }
+
+    for index, kind in kinds {
+      invariant every damage: Damage {
+        if site.fits(damage)
+            and (damage.at < site.start + offset
+              or damage.at == site.start + offset and kinds[..index].has(damage.kind)) {
+          found.has(damage)
+        }
+      }
+
+      if mend(word, offset, kind) == site.bus.sync_word {
+        found.push(Damage { at: site.start + offset, kind })
+      }
+    }
+  }
+
+  found
+}
+
+inline fn flip_at(at: Position) -> Damage { Damage { at, kind: :flipped } }
+
+// The drop at `at` of a bit that's the same as the one before it.
+inline fn drop_within_run(capture: Capture, at: Position) -> Damage {
+  require at > 0
+
+  Damage { at, kind: :dropped(capture.bit(at - 1)) }
 }
 
 // The drop at `at` of a bit that differs from the one before it.
@@ -92,44 +156,81 @@ inline fn drop_starting_run(capture: Capture, at: Position) -> Damage {
   Damage { at, kind: :dropped(1 - capture.bit(at - 1)) }
 }
 
-// Adds the flips that would cancel the mismatch of the frame as it stands.
-fn add_flips(edit suspects: List<Damage>, site: Site, effects: [u32]) {
+// Returns the flips that would cancel the mismatch of the frame as it stands.
+fn flips(site: Site, effects: [u32]) -> List<Damage> {
   proved require are_effects_on(effects, site.bus)
+  claim every at: Position {
+    if is_fitting_flip(site, at) { result.has(flip_at(at)) }
+  }
 
   // Mending the sync word leaves the rest as it stands.
-  in_sync_word = Damage { at: site.start, kind: :flipped }
-  check_start = site.check_start(in_sync_word) else return
-  end = check_start + site.bus.checker.crc.width
-  mismatch = site.bus.checker.mismatch(site.capture, in_sync_word, site.header_start(), check_start)
-  for at in site.header_start()..end {
-    if effects[end - 1 - at] == mismatch { suspects.push(Damage { at, kind: :flipped }) }
+  harmless = flip_at(site.start)
+  prove every at: Position {
+    if is_fitting_flip(site, at) {
+      site.check_start(harmless) is some(start) and flip_cancels(site, at, start)
+    }
+  } by {
+    a_fitting_flip_cancels(site, at)
   }
+
+  check_start = site.check_start(harmless) else return []
+  end = check_start + site.bus.checker.crc.width
+  mismatch = site.bus.checker.mismatch(site.capture, harmless, site.header_start(), check_start)
+  var found = List<Damage>()
+  for at in site.header_start()..end {
+    invariant every done in site.header_start()..at {
+      if is_fitting_flip(site, done) { found.has(flip_at(done)) }
+    }
+
+    if effects[end - 1 - at] == mismatch { found.push(flip_at(at)) }
+  }
+
+  found
 }
 
-// Adds the drops from `from` up to `until` that would leave no mismatch. They must all give one
-// length. Moving a drop on by a bit flips at most one mended bit, so only one CRC is worked out.
-fn add_drops(
-  edit suspects: List<Damage>,
-  site: Site,
-  effects: [u32],
-  from: Position,
-  until: Position,
-) {
+// Returns the drops from `from` up to `until` that would leave no mismatch. Moving a drop on by a
+// bit flips at most one mended bit, so only one CRC is worked out.
+fn drops(site: Site, effects: [u32], from: Position, until: Position) -> List<Damage> {
   proved require are_effects_on(effects, site.bus) and from >= site.header_start()
 
-  var previous = site.capture.bit(from - 1)
-  repeated = Damage { at: from, kind: :dropped(previous) }
-  check_start = site.check_start(repeated) else return
-  end = check_start + site.bus.checker.crc.width
+  // They all give one length.
+  proved require until <= site.length_start() or from >= site.payload_start()
+  claim every at in from..until {
+    if site.fits(drop_starting_run(site.capture, at)) {
+      result.has(drop_starting_run(site.capture, at))
+    }
+  }
 
-  // The mismatch if the bit before `at` was sent twice.
+  repeated = drop_within_run(site.capture, from)
+  prove every at in from..until {
+    if site.fits(drop_starting_run(site.capture, at)) {
+      site.check_start(repeated) is some(start) and drop_verifies(site, at, start)
+    }
+  } by {
+    a_fitting_drop_verifies(site, from, at)
+  }
+
+  check_start = site.check_start(repeated) else return []
+  end = check_start + site.bus.checker.crc.width
   var mismatch = site.bus.checker.mismatch(site.capture, repeated, site.header_start(), check_start)
+  var found = List<Damage>(), previous = site.capture.bit(from - 1)
   for at in from..min(until, end) {
+    invariant previous == site.capture.bit(at - 1)
+    invariant mismatch == mismatch_of(site, drop_within_run(site.capture, at), check_start)
+    invariant every done in from..at {
+      if site.fits(drop_starting_run(site.capture, done)) {
+        found.has(drop_starting_run(site.capture, done))
+      }
+    }
+
+    proof a_drop_moves_on(site, at, check_start)
     effect = effects[end - 1 - at]
-    if effect == mismatch { suspects.push(drop_starting_run(site.capture, at)) }
+    if effect == mismatch { found.push(drop_starting_run(site.capture, at)) }
 
     bit = site.capture.bit(at)
-    mismatch ^= effect * u32(bit ^ previous)
+    mismatch ^= if bit == previous { 0 } else { effect }
     previous = bit
   }
+
+  found
 }
