@@ -52,6 +52,16 @@ pub spec fn Repair.shows(self, site: Site, damage: Damage) -> Bool {
     }
 }
 
+// Undoing either damage gives the same address, length and payload.
+pub spec fn Site.give_one_frame(self, a: Damage, b: Damage) -> Bool {
+  @address_after(a) == @address_after(b)
+    and @length_after(a) == @length_after(b)
+    and every index in 0..@length_after(a) {
+      a.mended_field(@capture, @byte_start(index), 8)
+        == b.mended_field(@capture, @byte_start(index), 8)
+    }
+}
+
 pub spec fn Repair.is_read_from(self, site: Site) -> Bool {
   @start == site.start
     and @end == site.end_after(@damage)

@@ -1,8 +1,11 @@
 // Goes through a timeline's gaps, and finds the frames in them that have one flipped or dropped
 // bit.
+part proofs/repair
+
 import ./bus { Bus }
 import ./capture { Capture }
-import ./damage { Damage }
+import ./check
+import ./damage { Damage, fields_agree }
 import ./fit { Repair, Site }
 import ./suspects
 import ./sync { Errors }
@@ -33,11 +36,25 @@ pub spec fn are_apart(findings: [Finding]) -> Bool {
   }
 }
 
-// The finding is what the ticket's rules give for this site.
+spec fn comes_before(a: Damage, b: Damage) -> Bool {
+  if (a.kind is :flipped) == (b.kind is :flipped) { a.at < b.at } else { a.kind is :flipped }
+}
+
+// A repair shows the only frame that fits, by the first damage that explains it.
 pub spec fn Finding.is_right_for(self, site: Site) -> Bool {
   match self {
-    :repaired(repair) => site.fits(repair.damage) and repair.is_read_from(site)
-    :ambiguous(start) => start == site.start
+    :repaired(repair) => site.fits(repair.damage)
+      and repair.is_read_from(site)
+      and every other: Damage {
+        if site.fits(other) {
+          repair.shows(site, other) and not comes_before(other, repair.damage)
+        }
+      }
+    :ambiguous(start) => start == site.start and any a: Damage {
+      any b: Damage {
+        site.fits(a) and site.fits(b) and not site.give_one_frame(a, b)
+      }
+    }
   }
 }
 
@@ -54,6 +71,27 @@ pub spec fn Finding.is_right_in(
     and @is_right_for(Site { capture, bus, max_errors, start: @start(), gap_end })
 }
 
+// Wherever a frame fits in the span before `end`, a finding starts there or a repair takes that
+// bit.
+pub spec fn miss_nothing(
+  findings: [Finding],
+  span: Span,
+  end: Int,
+  capture: Capture,
+  bus: Bus,
+  max_errors: Errors,
+) -> Bool {
+  if span is :gap(gap_start, gap_end) {
+    every start in gap_start..min(end, gap_end) {
+      every damage: Damage {
+        if (Site { capture, bus, max_errors, start, gap_end }).fits(damage) {
+          any finding in findings { finding.start() <= start < finding.end() }
+        }
+      }
+    }
+  }
+}
+
 pub fn find(spans: [Span], capture: Capture, bus: Bus, max_errors: Errors) -> List<Finding> {
   proved require tile(spans, capture.size)
   claim are_apart(result)
@@ -61,19 +99,41 @@ pub fn find(spans: [Span], capture: Capture, bus: Bus, max_errors: Errors) -> Li
     any span in spans { finding.is_right_in(span, capture, bus, max_errors) }
   }
 
+  // The harm: a frame that fits is never passed over in silence.
+  claim every span in spans {
+    miss_nothing(result, span, span.end(), capture, bus, max_errors)
+  }
+
   effects = suspects.effects_on(bus)
   var findings = List<Finding>()
   for index, span in spans {
     invariant are_apart(findings)
     invariant every finding in findings { index > 0 and finding.end() <= spans[index - 1].end() }
+    invariant every done in spans[..index] {
+      miss_nothing(findings, done, done.end(), capture, bus, max_errors)
+    }
 
     :gap(gap_start, gap_end) = span else continue
     var start = gap_start
     loop {
       invariant gap_start <= start <= gap_end and are_apart(findings)
       invariant every finding in findings { finding.end() <= start }
+      invariant every done in spans[..index] {
+        miss_nothing(findings, done, done.end(), capture, bus, max_errors)
+      }
 
+      invariant miss_nothing(findings, span, start, capture, bus, max_errors)
+
+      spec from = start
       start = suspects.next_start(capture, bus.sync_word, max_errors, start, gap_end)
+      prove every skipped in from..start {
+        every damage: Damage {
+          not (Site { capture, bus, max_errors, start: skipped, gap_end }).fits(damage)
+        }
+      } by {
+        nothing_fits_unless_near(Site { capture, bus, max_errors, start: skipped, gap_end })
+      }
+
       if start == gap_end { break }
 
       site = Site { capture, bus, max_errors, start, gap_end }
@@ -90,12 +150,24 @@ pub fn find(spans: [Span], capture: Capture, bus: Bus, max_errors: Errors) -> Li
 }
 
 fn choose(site: Site, damages: [Damage]) -> Finding? {
-  claim if result is some(finding) { finding.is_right_for(site) }
+  proved require every damage: Damage {
+    if site.fits(damage) and not site.continues_a_run(damage) { damages.has(damage) }
+  }
+
+  claim if result is some(finding) {
+    finding.is_right_for(site)
+  } else {
+    every damage: Damage { not site.fits(damage) }
+  }
 
   var best: Repair? = none
-  for damage in damages {
+  for index, damage in damages {
+    invariant if best is some(one) { site.fits(one.damage) and one.is_read_from(site) }
+    invariant every done in damages[..index] { accounts_for(best, site, done) }
+
     repair = site.repair(damage) else continue
     if best is some(other) {
+      proof repairs_compare_frames(site, repair, other)
       if repair.address != other.address or repair.payload != other.payload {
         return :ambiguous(site.start)
       }
@@ -104,6 +176,10 @@ fn choose(site: Site, damages: [Damage]) -> Finding? {
     }
 
     best = repair
+  }
+
+  prove every damage: Damage { accounts_for(best, site, damage) } by {
+    a_run_goes_with_its_start(best, site, damages, damage)
   }
 
   :repaired(try best)

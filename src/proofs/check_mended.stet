@@ -111,6 +111,20 @@ proof fn runs_differ_by_a_flip(
   }
 }
 
+pub proof fn crcs_agree(
+  crc: Crc,
+  capture: Capture,
+  a: Damage,
+  b: Damage,
+  start: Position,
+  end: Int,
+) {
+  require agree(capture, a, b, start, end)
+  claim crc.of_mended(capture, a, start, end) == crc.of_mended(capture, b, start, end)
+
+  runs_agree(crc.at_top(crc.initial), capture, a, b, start, end, crc.at_top(crc.polynomial))
+}
+
 pub proof fn mismatches_agree(
   crc: Crc,
   capture: Capture,
@@ -122,7 +136,7 @@ pub proof fn mismatches_agree(
   require start <= end, agree(capture, a, b, start, end + crc.width)
   claim crc.mismatch_of(capture, a, start, end) == crc.mismatch_of(capture, b, start, end)
 
-  runs_agree(crc.at_top(crc.initial), capture, a, b, start, end, crc.at_top(crc.polynomial))
+  crcs_agree(crc, capture, a, b, start, end)
   fields_agree(capture, a, b, end, crc.width)
 }
 
