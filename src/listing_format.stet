@@ -62,6 +62,25 @@ spec fn merged(false_syncs: [FalseSync], findings: [Finding]) -> [Entry] {
   merged(false_syncs, findings[..findings.size - 1]) + [Entry.finding(finding)]
 }
 
+// The harm: the findings neither hide nor move a false sync's row, and each has one row of its own.
+pub proof fn findings_only_add_rows(false_syncs: [FalseSync], findings: [Finding]) {
+  decreases false_syncs.size + findings.size
+
+  spec entries = merged(false_syncs, findings)
+  claim entries.filter(entry => entry is :false_sync(_))
+    == false_syncs.map(rejected => Entry.false_sync(rejected))
+  claim entries.filter(entry => entry is :finding(_))
+    == findings.map(finding => Entry.finding(finding))
+
+  if false_syncs.size > 0 {
+    findings_only_add_rows(false_syncs[..false_syncs.size - 1], findings)
+  }
+
+  if findings.size > 0 {
+    findings_only_add_rows(false_syncs, findings[..findings.size - 1])
+  }
+}
+
 spec fn entry_line(entry: Entry, width: Int, capture: Capture, bus: Bus) -> [u8] {
   match entry {
     :false_sync(rejected) => false_sync_line(rejected, width, capture, bus)
