@@ -33,9 +33,6 @@ pub fn Checker.mismatch(
 ) -> u32 {
   require start <= end
   claim result == @crc.mismatch_of(capture, damage, start, end)
-  claim (result == 0)
-    == (@crc.of_mended(capture, damage, start, end)
-      == damage.mended_field(capture, end, @crc.width))
 
   polynomial = @polynomial()
   var register = @crc.at_top(@crc.initial), at = start

@@ -3,7 +3,7 @@ part fit_rules
 
 import ./bus { Bus }
 import ./capture { Capture, Position }
-import ./check { crc_is_restored }
+import ./check { crc_is_restored, only_itself_cancels }
 import ./damage { Damage, field_is_restored }
 import ./frame { address_at, end_at, length_at, payload_start_at, verifies }
 import ./sync { Errors, sync_bits }
@@ -60,6 +60,13 @@ pub fn Site.repair(self, damage: Damage) -> Repair? {
   check_start = try @check_start(damage)
   mended_end = check_start + @bus.checker.crc.width
   if damage.at < @start or damage.at >= mended_end { return none }
+
+  // The mismatch is 0 just if the check field is the CRC.
+  proof only_itself_cancels(
+    @bus.checker.crc.of_mended(@capture, damage, @header_start(), check_start),
+    damage.mended_field(@capture, check_start, @bus.checker.crc.width),
+  )
+
   if @bus.checker.mismatch(@capture, damage, @header_start(), check_start) != 0 { return none }
 
   Repair {

@@ -269,6 +269,12 @@ fn repair_totals(spans: [Span], findings: [Finding], capture: Capture) -> Text {
 
     invariant gap_bits - taken <= bits_left <= gap_bits
 
+    // The totals so far are those of the findings so far.
+    invariant bits_left == gap_bits - bits_in_repairs(findings[..index])
+    invariant flipped == count_flipped(findings[..index])
+    invariant dropped == count_dropped(findings[..index])
+    invariant ambiguous == findings[..index].count(each => each is :ambiguous(_))
+
     match finding {
       :repaired(repair) => {
         if repair.damage.kind is :flipped { flipped += 1 } else { dropped += 1 }

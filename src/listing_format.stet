@@ -223,15 +223,19 @@ spec fn bits_in_repairs(findings: [Finding]) -> Int {
   findings.sum(finding => if finding is :repaired(repair) { repair.end - repair.start } else { 0 })
 }
 
+spec fn count_flipped(findings: [Finding]) -> Int {
+  findings.count(each => each is :repaired(repair) and repair.damage.kind is :flipped)
+}
+
+spec fn count_dropped(findings: [Finding]) -> Int {
+  findings.count(each => each is :repaired(repair) and repair.damage.kind is :dropped(_))
+}
+
 spec fn repair_totals_line(spans: [Span], findings: [Finding], capture: Capture) -> [u8] {
   "repairs: "
-    + decimal_with_commas(
-      findings.count(each => each is :repaired(one) and one.damage.kind is :flipped)
-    )
+    + decimal_with_commas(count_flipped(findings))
     + " flipped, "
-    + decimal_with_commas(
-      findings.count(each => each is :repaired(one) and one.damage.kind is :dropped(_))
-    )
+    + decimal_with_commas(count_dropped(findings))
     + " dropped, "
     + decimal_with_commas(findings.count(each => each is :ambiguous(_)))
     + " ambiguous; bits still unexplained: "

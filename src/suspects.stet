@@ -3,7 +3,7 @@ part proofs/suspects
 
 import ./bus { Bus }
 import ./capture { Capture, Position, word_across }
-import ./check { mismatches_agree, mismatches_differ_by_a_flip }
+import ./check { mismatches_agree, mismatches_differ_by_a_flip, only_itself_cancels }
 import ./damage { Damage, Kind, fields_agree, mend }
 import ./fit { Site, max_repair_length }
 import ./sync { Errors, sync_bits }

@@ -181,3 +181,5 @@ pub proof fn mismatches_differ_by_a_flip(
     fields_differ_by_a_bit(capture, a, b, end, crc.width, odd)
   }
 }
+
+pub proof fn only_itself_cancels(a: u32, b: u32) { claim (a ^ b == 0) == (a == b) }

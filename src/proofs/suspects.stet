@@ -33,8 +33,6 @@ spec fn effect_at(site: Site, at: Position, check_start: Position) -> u32 {
   site.bus.checker.crc.flip_effect(check_start + site.bus.checker.crc.width - 1 - at)
 }
 
-proof fn only_itself_cancels(a: u32, b: u32) { claim (a ^ b == 0) == (a == b) }
-
 // The flip fits, and it's in neither the sync word nor the length.
 spec fn is_fitting_flip(site: Site, at: Position) -> Bool {
   site.fits(flip_at(at))
