@@ -227,13 +227,7 @@ pub proof fn same_field_bits(a: u32, b: u32, width: Width) {
   require every k in 0..width { (a >> (width - 1 - k)) & 1 == (b >> (width - 1 - k)) & 1 }
   claim a == b
 
-  prove every k in 0..32 { (a >> (31 - k)) & 1 == (b >> (31 - k)) & 1 } by {
-    prove if k >= 32 - width {
-      (a >> (width - 1 - (k + width - 32))) & 1 == (b >> (width - 1 - (k + width - 32))) & 1
-    }
-  }
-
-  same_bits(a, b)
+  prove every k in 0..32 { (a >> (31 - k)) & 1 == (b >> (31 - k)) & 1 }
 }
 
 proof fn same_bits(a: u32, b: u32) {

@@ -38,12 +38,10 @@ pub fn Checker.mismatch(
   var register = @crc.at_top(@crc.initial), at = start
   spec initial = register
   while at < end {
-    invariant start <= at <= end
     invariant register == after_mended(initial, capture, damage, start, at, polynomial)
 
     if at + 8 <= end {
       byte = u8(damage.mended_field(capture, at, 8))
-      prove every k in 0..8 { damage.mended_bit(capture, at + k) == (byte >> (7 - k)) & 1 }
       prove every k in 0..9 {
         after_mended(initial, capture, damage, start, at + k, polynomial)
           == shifted_in(register, byte, k, polynomial)

@@ -1,5 +1,7 @@
 // One flipped or dropped bit, and how a capture reads once that's undone. Offsets here are those of
 // the mended bits, so past a drop they're one more than the capture's.
+part proofs/damage
+
 import ./capture { Capture, Position, Width, same_field_bits }
 
 pub type Bit = u8 where it <= 1
@@ -75,98 +77,4 @@ pub spec fn Damage.turns(self, sent: Capture, capture: Capture) -> Bool {
         capture.bit(at) == sent.bit(if at < @at { at } else { at + 1 })
       }
   }
-}
-
-pub proof fn bit_is_restored(damage: Damage, sent: Capture, capture: Capture, at: Int) {
-  require damage.turns(sent, capture), damage.at < sent.size, 0 <= at < sent.size
-  claim damage.mended_bit(capture, at) == sent.bit(at)
-
-  prove if at > damage.at and damage.kind is :dropped(_) { capture.bit(at - 1) == sent.bit(at) }
-}
-
-pub proof fn field_is_restored(
-  damage: Damage,
-  sent: Capture,
-  capture: Capture,
-  at: Position,
-  width: Width,
-) {
-  require damage.turns(sent, capture), damage.at < sent.size, at + width <= sent.size
-  claim damage.mended_field(capture, at, width) == sent.field(at, width)
-
-  prove every k in 0..width { damage.mended_bit(capture, at + k) == sent.bit(at + k) } by {
-    bit_is_restored(damage, sent, capture, at + k)
-  }
-
-  same_field_bits(damage.mended_field(capture, at, width), sent.field(at, width), width)
-}
-
-// Undoing either damage gives the same bits from `start` up to `end`.
-pub spec fn agree(capture: Capture, a: Damage, b: Damage, start: Int, end: Int) -> Bool {
-  every at in max(start, 0)..end { a.mended_bit(capture, at) == b.mended_bit(capture, at) }
-}
-
-// They give the same bits there, apart from the one at `odd`.
-pub spec fn differ_only_at(
-  capture: Capture,
-  a: Damage,
-  b: Damage,
-  start: Int,
-  end: Int,
-  odd: Int,
-) -> Bool {
-  every at in max(start, 0)..end {
-    (a.mended_bit(capture, at) != b.mended_bit(capture, at)) == (at == odd)
-  }
-}
-
-pub proof fn fields_agree(capture: Capture, a: Damage, b: Damage, at: Position, width: Width) {
-  require agree(capture, a, b, at, at + width)
-  claim a.mended_field(capture, at, width) == b.mended_field(capture, at, width)
-
-  same_field_bits(a.mended_field(capture, at, width), b.mended_field(capture, at, width), width)
-}
-
-pub proof fn fields_differ_by_a_bit(
-  capture: Capture,
-  a: Damage,
-  b: Damage,
-  at: Position,
-  width: Width,
-  odd: Int,
-) {
-  require at <= odd < at + width, differ_only_at(capture, a, b, at, at + width, odd)
-  claim a.mended_field(capture, at, width) ^ b.mended_field(capture, at, width)
-    == u32(1) << (at + width - 1 - odd)
-
-  one_field_bit(
-    a.mended_field(capture, at, width),
-    b.mended_field(capture, at, width),
-    width,
-    odd - at,
-  )
-}
-
-proof fn one_field_bit(a: u32, b: u32, width: Width, odd: Int) {
-  require u64(a) >> width == 0, u64(b) >> width == 0, 0 <= odd < width
-  require every k in 0..width {
-    ((a >> (width - 1 - k)) & 1 != (b >> (width - 1 - k)) & 1) == (k == odd)
-  }
-
-  claim a ^ b == u32(1) << (width - 1 - odd)
-
-  place = u32(1) << (width - 1 - odd)
-  prove every k in 0..width {
-    ((a ^ b) >> (width - 1 - k)) & 1 == (place >> (width - 1 - k)) & 1
-  } by {
-    xor_bit(a, b, width - 1 - k, width - 1 - odd)
-  }
-
-  same_field_bits(a ^ b, place, width)
-}
-
-proof fn xor_bit(a: u32, b: u32, shift: Int, odd: Int) {
-  require 0 <= shift < 32, 0 <= odd < 32
-  claim ((a ^ b) >> shift) & 1 == u32((a >> shift) & 1 != (b >> shift) & 1)
-  claim ((u32(1) << odd) >> shift) & 1 == u32(shift == odd)
 }

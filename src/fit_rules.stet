@@ -81,12 +81,12 @@ pub proof fn a_repair_is_true(repair: Repair, site: Site, sent: Capture) {
   claim repair.payload.size == length_at(sent, site.bus, repair.start)
   claim every index, byte in repair.payload {
     byte == sent.field(payload_start_at(site.bus, repair.start) + 8 * index, 8)
-  } by {
-    field_is_restored(repair.damage, sent, site.capture, site.byte_start(index), 8)
   }
 
   (damage, capture, bus) = (repair.damage, site.capture, site.bus)
   check_start = site.byte_start(site.length_after(damage))
+
+  // Each field, and the CRC, reads the same in the mended capture as in what was sent.
   field_is_restored(damage, sent, capture, site.start, 32)
   field_is_restored(damage, sent, capture, site.start + 32, bus.address_bits)
   field_is_restored(damage, sent, capture, site.start + 32 + bus.address_bits, bus.length_bits)

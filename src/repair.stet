@@ -107,11 +107,7 @@ pub fn find(spans: [Span], capture: Capture, bus: Bus, max_errors: Errors) -> Li
   effects = suspects.effects_on(bus)
   var findings = List<Finding>()
   for index, span in spans {
-    invariant are_apart(findings)
     invariant every finding in findings { index > 0 and finding.end() <= spans[index - 1].end() }
-    invariant every done in spans[..index] {
-      miss_nothing(findings, done, done.end(), capture, bus, max_errors)
-    }
 
     :gap(gap_start, gap_end) = span else continue
     var start = gap_start
@@ -167,7 +163,6 @@ fn choose(site: Site, damages: [Damage]) -> Finding? {
 
     repair = site.repair(damage) else continue
     if best is some(other) {
-      proof repairs_compare_frames(site, repair, other)
       if repair.address != other.address or repair.payload != other.payload {
         return :ambiguous(site.start)
       }

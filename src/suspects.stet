@@ -24,8 +24,6 @@ pub fn next_start(
   claim every start in from..result { not is_near(capture.word(start), sync_word, max_errors) }
 
   for first in from..gap_end by 32 {
-    invariant every start in from..first { not is_near(capture.word(start), sync_word, max_errors) }
-
     bits = u64(capture.word(first)) << 32 | u64(capture.word(first + 32))
     for offset in 0..32 {
       invariant every start in from..first + offset {
@@ -80,11 +78,8 @@ pub fn at(site: Site, effects: [u32]) -> List<Damage> {
   header_start = site.header_start()
   suspects.push(drop_within_run(site.capture, header_start))
 
-  spec before = suspects
-
   // Each of these gives a length of its own, and so has to be checked on its own.
   for at in site.length_start()..site.payload_start() {
-    invariant every damage in before { suspects.has(damage) }
     invariant every done in site.length_start()..at {
       suspects.has(flip_at(done)) and suspects.has(drop_starting_run(site.capture, done))
     }
@@ -118,10 +113,6 @@ fn in_sync_word(site: Site) -> List<Damage> {
   }
 
   for offset in 0..sync_bits {
-    invariant every damage: Damage {
-      if site.fits(damage) and damage.at < site.start + offset { found.has(damage) }
-    }
-
     for index, kind in kinds {
       invariant every damage: Damage {
         if site.fits(damage)

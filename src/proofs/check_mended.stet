@@ -34,7 +34,6 @@ proof fn run_is_restored(
 
   if start < end {
     run_is_restored(register, damage, sent, capture, start, end - 1, polynomial)
-    bit_is_restored(damage, sent, capture, end - 1)
   }
 }
 
@@ -106,7 +105,6 @@ proof fn runs_differ_by_a_flip(
     bits_differ_by_the_polynomial(first, polynomial)
   } else {
     runs_differ_by_a_flip(register, capture, a, b, start, end - 1, odd, polynomial)
-    prove a.mended_bit(capture, end - 1) == b.mended_bit(capture, end - 1)
     shifts_differ_by_a_zero(first, second, a.mended_bit(capture, end - 1), polynomial)
   }
 }

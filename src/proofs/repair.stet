@@ -15,12 +15,6 @@ spec fn accounts_for(best: Repair?, site: Site, damage: Damage) -> Bool {
   }
 }
 
-proof fn repairs_compare_frames(site: Site, a: Repair, b: Repair) {
-  require a.is_read_from(site), b.is_read_from(site)
-  claim (a.address == b.address and a.payload == b.payload)
-    == site.give_one_frame(a.damage, b.damage)
-}
-
 proof fn a_drop_moves_back(site: Site, drop: Damage, earlier: Damage) {
   require site.fits(drop),
     site.continues_a_run(drop),
@@ -30,9 +24,6 @@ proof fn a_drop_moves_back(site: Site, drop: Damage, earlier: Damage) {
 
   (capture, bus) = (site.capture, site.bus)
   check_start = site.byte_start(site.length_after(drop))
-  prove every at in 0..1 << 60 {
-    drop.mended_bit(capture, at) == earlier.mended_bit(capture, at)
-  }
 
   fields_agree(capture, drop, earlier, site.header_start(), bus.address_bits)
   fields_agree(capture, drop, earlier, site.length_start(), bus.length_bits)

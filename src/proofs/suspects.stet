@@ -7,7 +7,7 @@ proof fn no_errors_is_exact(word: u32, sync_word: u32) {
 
 proof fn a_mendable_word_is_near(word: u32, offset: Int, kind: Kind, max_errors: Errors) {
   require 0 <= offset < 32
-  claim is_near(word, mend(word, offset, kind), max_errors) by { cases offset }
+  claim is_near(word, mend(word, offset, kind), max_errors)
 }
 
 pub proof fn a_fit_is_near(site: Site, damage: Damage) {
@@ -135,13 +135,5 @@ proof fn that_is_all(site: Site, suspects: [Damage]) {
 
   claim every damage: Damage {
     if site.fits(damage) and not site.continues_a_run(damage) { suspects.has(damage) }
-  } by {
-    if damage.at >= site.header_start() {
-      if damage.kind is :flipped {
-        prove damage == flip_at(damage.at) and suspects.has(flip_at(damage.at))
-      } else if damage != drop_within_run(site.capture, site.header_start()) {
-        prove damage == drop_starting_run(site.capture, damage.at) and damage.at <= site.gap_end
-      }
-    }
   }
 }
