@@ -3,6 +3,7 @@
 Finds the frames in a damaged capture of a serial bus. It slides a 128-bit window over the bits,
 looks for the bus's 32-bit sync word at every bit offset, and confirms each candidate by its check
 field. It lists the frames, the unexplained gaps between them, and the false syncs that it rejected.
+With `--repair`, it also finds the frames in those gaps that have one flipped or dropped bit.
 
     stet build -o tmp/resync
     tmp/resync examples/demo.bus examples/demo.txt --text --errors 2
@@ -34,17 +35,52 @@ false sync  sync errors 0, verifies but overlaps the frame above: address 0x13, 
 
 ## Usage
 
-    resync BUS CAPTURE [--errors N] [--text]
+    resync BUS CAPTURE [--errors N] [--text] [--repair]
 
 - `CAPTURE` is raw bytes, with each byte's highest bit first, or `-` for standard input.
 - With `--text` (`-t`) it's the digits 0 and 1, of any number. White space and `#` comments are
   ignored. A capture like that without `--text` gets a warning, and is still scanned as raw bytes.
 - `--errors` (`-e`) is how many bits of a sync word may be wrong, from 0 (the default) to 32.
+- `--repair` (`-r`) adds the rows and the last line that are described under Repairs.
 - A UTF-8 byte-order mark at the start of a bus file or a text capture is skipped.
 
 It exits with 0 after any scan, even one that finds no frames, with 2 for a wrong option or a file
 that's unreadable or malformed, and with 3 if the listing couldn't be written. If its reader goes
 away, as after `| head`, it ends quietly with 141.
+
+## Repairs
+
+A frame *fits* at an offset if the capture has it from there, wholly inside one gap, apart from one
+flipped or dropped bit. Undamaged, its check field must verify, and its payload must be within the
+bus's limit and **at most 256 bytes**. The bit may be anywhere. If it's in the sync word, the rest of
+that word must be exact, whatever `--errors` is. If it's later, the sync word must match within
+`--errors`.
+
+```text
+   175      77  repair      sync errors 0, bit 222 flipped: address 0x14, length 2, payload 6e6f
+   313      76  repair      sync errors 0, a 0 dropped before bit 363: address 0x15, length 2, payload 7879
+   400       -  ambiguous   more than one frame fits
+repairs: 1 flipped, 1 dropped, 1 ambiguous; bits still unexplained: 66
+```
+
+An offset where just one frame fits gets a `repair` row, and one where several do is `ambiguous`. A
+repair isn't a frame, since the capture doesn't verify there, so the other rows and totals stay as
+they are. The last number is the unexplained bits, less those that repairs take.
+
+**A frame with two bad bits can by chance fit as a wrong one.** If it has n bits after its sync word,
+there are about 2n ways to mend it, and each passes a check field of w bits about once in 2^w. So
+about 2n / 2^w wrong frames fit. That doubles for each bit less of check field, and for a frame
+that's twice as long.
+
+| Check field | 2-byte payload | 32 bytes | 256 bytes |
+|-|-|-|-|
+| 8 bits | 1 in 3 | usually | nearly always |
+| 16 bits | 1 in 700 | 1 in 110 | 1 in 16 |
+| 32 bits | 1 in 30 million | 1 in 7 million | 1 in a million |
+
+These are rough, and a poor polynomial or a `check_initial` of 0 can do worse. Where several wrong
+frames fit, the row is `ambiguous`. The same chance makes a frame with one bad bit ambiguous, and
+turns a sync match in noise into a repair, so keep `--errors` low.
 
 ## The bus file
 
@@ -66,6 +102,11 @@ decimal, `0x` hex or `0b` binary.
 100 MB of noise takes about half a second, and 64 MiB of traffic with a million frames about a
 second and a half. A false sync costs about the same whatever length it claims.
 
+With `--repair`, 100 MB of noise takes about a second and a half. 100 MB of traffic with one bit in a
+thousand damaged takes 3 seconds if its frames are short, and 7 if they're near 256 bytes. Each false
+sync in a gap costs some 10 to 20 microseconds, so 100 MB of noise at `--errors 8` takes 25 seconds.
+An idle line that's one bit from the sync word, as zeros are from 0x00000001, takes 0.6 s for each MB.
+
 The capture and its matches are held in memory, at about 50 bytes a match. That adds up if you allow
 many errors: 1 MB of noise has 28,000 matches at `--errors 8`, and 8 million at `--errors 32`.
 
@@ -86,6 +127,14 @@ For every capture, bus and number of errors:
 - The listing is exactly that of these frames, gaps and false syncs, byte for byte. Each has one
   row, in order, with each false sync under the frame or gap that it starts in. The totals count
   them, and the unexplained bits are all those that aren't in a frame.
+- Every repair is true to the capture: undoing the one damage that it names gives a frame that
+  verifies, with the sync errors, the address, the length and the payload that the row gives.
+- Each repair lies inside one gap, and repairs never overlap. Wherever a frame fits, there's a repair
+  that shows it or an ambiguous row, unless it starts inside an earlier repair.
+- A row is only ambiguous if two different frames fit there. A repair names a flip if one explains
+  its frame, and then the lowest offset that does.
+- `--repair` adds one row for each of these, under its gap, and a last line that counts them. The
+  other rows and the totals stay the same, byte for byte.
 - A capture has its file's bits, in order, and a raw one has every byte unchanged. A text capture is
   refused if, and only if, it has something other than bits, white space and comments.
 - A bus file or a text capture is parsed without the one byte-order mark that it may begin with, so
@@ -109,7 +158,9 @@ say nothing of time or memory.
 
 - That the bit-at-a-time CRC is the standard one. It's compared with published check values, and
   with long division for generated polynomials of 1 to 32 bits.
-- That damage doesn't slow a scan down. Scripts put a time limit on captures with many long lengths.
+- That damage doesn't slow a scan down. Scripts put a time limit on captures with many long lengths,
+  and on `--repair` for 100 MB of noise, 100 MB of damaged traffic and a bus that idles on its sync
+  word.
 - That a warning that can't be written changes neither the listing nor the exit code.
 - Parsing the command line, the warning's words, the words, line and column in a refusal, and which
   exit code each failure gets.
@@ -123,6 +174,9 @@ compared for 300 pieces, on buses whose `max_length` is at most 20. Scripts chec
 built program prints for 64 MiB of traffic, for damaged lengths of 8 MiB, for a frame of 16 MiB, and
 at offsets past 2^32.
 
-No proof says that a frame was really sent: noise passes a check field of n bits about once in 2^n
+Repairs are compared with a slow model that tries every damage at every offset, for up to 8 pieces
+of traffic on buses whose `max_length` is at most 4, and for single frames of up to 257 bytes.
+
+No proof says that a frame or a repair was really sent: noise passes a check field of n bits about once in 2^n
 tries. A damaged length that passes displaces the frames that it reaches over, so set `max_length`
 if the check field is narrow.
