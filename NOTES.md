@@ -1,10 +1,10 @@
 # Notes
 
 ## Open questions
-- Where is a dropped bit placed if its run of equal bits begins inside a sync word that has errors?
-  The ticket puts a drop at its run's start, but only allows damage in a sync word whose other bits
-  are exact. For now it's placed just after the sync word, which is the lowest offset that fits. The
-  frame that's shown is the same either way.
+- Should `--fold` fold displaced frames too? They're listed as false syncs, so the ticket's words
+  would fold them, but that would hide what they say, against rule 8. For now each keeps its own row,
+  and only the other false syncs are folded. So an idle line that verifies still has a row for each
+  match, as zeros do if `sync`, `check_initial` and `check_final_xor` are all 0.
 
 ## Rules that must always hold
 1. Every frame that I'm shown begins at a sync match within the errors that I allowed.
@@ -13,7 +13,8 @@
 4. No sync match goes missing: it's a frame, or a false sync with a true reason. An intact frame
    is only ever rejected for starting inside another that verifies.
 5. The fast scan finds the same sync positions as a bit-by-bit scan.
-6. The listing shows each frame, gap and false sync once, and its totals agree with its rows.
+6. The listing shows each frame and gap once. Each false sync has its own row or, with `--fold`, is
+   counted in exactly one folded row. The totals agree with the rows.
 7. Finding the frames, and any repairs, takes time in proportion to my capture's size, however it's
    damaged.
 8. Wherever a sync match within my allowed errors verifies, I'm shown its address, its length and
@@ -28,6 +29,9 @@
     that `--repair` adds, the listing is the one that I get without it, byte for byte.
 13. Wherever a frame fits, I get a repair showing it or an ambiguous row at its offset, unless it
     starts inside an earlier repair.
+14. A folded row's numbers are true of the false syncs that it stands for.
+15. Folding never changes, hides or reorders the row of a frame, a gap, a repair or an ambiguous
+    offset.
 
 ## Other rules
 - A sync word has to lie wholly in the capture to match.
@@ -55,9 +59,13 @@
 - If several damages would explain a repair's frame, a flip is shown rather than a drop, and then the
   lowest offset. So a drop is placed at the start of its run of equal bits, but never before the
   frame's start.
-- A repair or an ambiguous row comes in order of offset among its gap's false syncs, and after one at
-  the same offset.
+- A dropped bit whose run begins inside a sync word that has errors is placed just after that word.
+- A repair or an ambiguous row comes in order of offset among its gap's false syncs, and after a
+  false sync's row or a folded row at the same offset. It doesn't split a fold.
 - A repair's bits column counts the capture's bits that it takes, and its sync errors are those left
   after it. A drop names the offset of the bit that came next, which may be the capture's size.
 - The line of repair totals is printed even if all of its numbers are 0. They have commas, and the
   bit numbers in rows don't.
+- With `--fold`, a displaced frame doesn't split a fold, and counts for none of its numbers. So a
+  false sync that shares its frame only with displaced frames keeps its own row.
+- A folded row's count has commas, and the offset of its last false sync doesn't.
