@@ -511,6 +511,21 @@ test "a displaced frame is repaired from the bits that its gap has" with scenari
   expect_listing(byte_bus_file, input, "--repair", expected)
 }
 
+test "a drop whose run begins in a sync word with errors is placed after that word" with scenarios {
+  input = "0001001011001111111111000001110111000010000001001101111011010111101111000100111\n"
+  expected = """
+    offset    bits  what
+         0      79  gap
+         0       -  false sync  sync errors 1, length 4 runs past the end of the capture
+         0      79  repair      sync errors 1, a 1 dropped before bit 32: address 0xe1, length 2, payload 6f6b
+    0 frames, 1 gap, 1 false sync; unexplained bits: 79 of 79
+    repairs: 0 flipped, 1 dropped, 0 ambiguous; bits still unexplained: 0
+
+    """
+
+  expect_listing(byte_bus_file, input, "--repair --errors 1", expected)
+}
+
 test "the repairs are totaled even if there are none" with scenarios {
   with_tool(() => {
     expect run_command("demo.bus - --repair", input: "").stdout.lines()[2..]
