@@ -1,5 +1,6 @@
 // Writes a timeline for a person to read: a line for each frame, gap and false sync, and totals.
-// With --repair, there's also a line for each finding, and one more of totals.
+// With --repair, there's also a line for each finding, and one more of totals. With --fold, the
+// false syncs under a frame or a gap can share a line.
 part listing_format
 
 import codec
@@ -9,6 +10,7 @@ import ./bus { Bus }
 import ./capture { Capture, Width }
 import ./damage { Damage }
 import ./fit { Repair }
+import ./fold { Fold, foldable }
 import ./frame { Frame, payload_at, payload_start_at }
 import ./repair { Finding, are_apart }
 import ./timeline { FalseSync, Span, Timeline, in_order, tile }
@@ -19,11 +21,17 @@ const max_displaced_bytes = 256
 // Each false sync and each finding comes after the frame or the gap that it starts in. `repairs` is
 // none unless they were asked for. The caller has to flush the output, to learn whether any was
 // lost.
-pub fn print(timeline: Timeline, repairs: [Finding]?, capture: Capture, bus: Bus) {
+pub fn print(
+  timeline: Timeline,
+  repairs: [Finding]?,
+  is_folding: Bool,
+  capture: Capture,
+  bus: Bus,
+) {
   proved require tile(timeline.spans, capture.size) and in_order(timeline.false_syncs)
   proved require every rejected in timeline.false_syncs { rejected.fits(capture) }
   proved require if repairs is some(findings) { are_apart(findings) }
-  claim io.printed() == text_of(timeline, repairs, capture, bus)
+  claim io.printed() == text_of(timeline, repairs, is_folding, capture, bus)
 
   width = max("{capture.size}".size, "offset".size)
   Stdout.write(row(width, "offset", "bits", "what"))
@@ -44,10 +52,18 @@ pub fn print(timeline: Timeline, repairs: [Finding]?, capture: Capture, bus: Bus
     }
 
     invariant io.printed()
-      == heading(capture)
-        + sections(timeline.spans[..index], timeline.false_syncs, findings, capture, bus)
+      == heading(capture) + sections(
+        timeline.spans[..index],
+        timeline.false_syncs,
+        findings,
+        is_folding,
+        capture,
+        bus,
+      )
 
     Stdout.write(span_row(span, width, capture, bus))
+    folded = if is_folding { fold_under(span, timeline.false_syncs, listed) } else { none }
+    spec members = folded_together(starting_in(span, timeline.false_syncs), is_folding)
     spec first = listed
     spec first_shown = shown
     loop {
@@ -67,11 +83,19 @@ pub fn print(timeline: Timeline, repairs: [Finding]?, capture: Capture, bus: Bus
 
       invariant io.printed()
         == heading(capture)
-          + sections(timeline.spans[..index], timeline.false_syncs, findings, capture, bus)
+          + sections(
+            timeline.spans[..index],
+            timeline.false_syncs,
+            findings,
+            is_folding,
+            capture,
+            bus,
+          )
           + section(
             span,
             timeline.false_syncs[first..listed],
             findings[first_shown..shown],
+            members,
             capture,
             bus,
           )
@@ -80,7 +104,12 @@ pub fn print(timeline: Timeline, repairs: [Finding]?, capture: Capture, bus: Bus
       if timeline.false_syncs.get(listed) is some(rejected)
           and rejected.start < span.end()
           and rejected.start <= next_finding {
-        Stdout.write(false_sync_row(rejected, width, capture, bus))
+        if folded is some(shared) and fold.takes(rejected) {
+          if rejected.start == shared.first { Stdout.write(folded_row(shared, width)) }
+        } else {
+          Stdout.write(false_sync_row(rejected, width, capture, bus))
+        }
+
         listed += 1
       } else if next_finding < span.end() {
         Stdout.write(finding_row(findings[shown], width, bus))
@@ -98,6 +127,14 @@ pub fn print(timeline: Timeline, repairs: [Finding]?, capture: Capture, bus: Bus
   if repairs is not none {
     Stdout.write(repair_totals(timeline.spans, findings, capture))
   }
+}
+
+// The span's false syncs begin at the index `first`.
+fn fold_under(span: Span, false_syncs: [FalseSync], first: Size) -> Fold? {
+  require first <= false_syncs.size
+
+  rest = false_syncs[first..]
+  fold.of(rest[..rest.find_where(rejected => rejected.start >= span.end()) else rest.size])
 }
 
 // The run of false syncs that the loop takes for a span is all of those that start in it.
@@ -148,6 +185,12 @@ fn false_sync_row(rejected: FalseSync, width: Size, capture: Capture, bus: Bus) 
 
   why = describe_reason(rejected, capture, bus)
   row(width, "{rejected.start}", "-", "false sync  sync errors {rejected.errors}, {why}")
+}
+
+fn folded_row(folded: Fold, width: Size) -> Text {
+  count = "{folded.count.with_commas()} false syncs"
+  rest = "the last at bit {folded.last}, fewest sync errors {folded.fewest_errors}"
+  row(width, "{folded.first}", "-", "folded      {count}, {rest}")
 }
 
 fn finding_row(finding: Finding, width: Size, bus: Bus) -> Text {

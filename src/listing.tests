@@ -5,7 +5,10 @@ import ./sender { demo_bus, flipped, frame_digits, packed }
 
 fn listed(capture: Capture, bus: Bus) -> List<Text> {
   var stdout = FakeStdout.new()
-  with Stdout = edit stdout { print(timeline.resync(capture, bus, 0), none, capture, bus) }
+  with Stdout = edit stdout {
+    print(timeline.resync(capture, bus, 0), none, false, capture, bus)
+  }
+
   stdout.out.utf8_lossy().lines().map(line => copy line)
 }
 

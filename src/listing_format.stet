@@ -2,9 +2,15 @@
 // that writes the listing, so that a slip in one isn't made in the other.
 part of listing
 
-pub spec fn text_of(timeline: Timeline, repairs: [Finding]?, capture: Capture, bus: Bus) -> [u8] {
+pub spec fn text_of(
+  timeline: Timeline,
+  repairs: [Finding]?,
+  is_folding: Bool,
+  capture: Capture,
+  bus: Bus,
+) -> [u8] {
   heading(capture)
-    + sections(timeline.spans, timeline.false_syncs, repairs else [], capture, bus)
+    + sections(timeline.spans, timeline.false_syncs, repairs else [], is_folding, capture, bus)
     + totals_line(timeline, capture)
     + if repairs is some(findings) {
       repair_totals_line(timeline.spans, findings, capture)
@@ -19,11 +25,14 @@ spec fn sections(
   spans: [Span],
   false_syncs: [FalseSync],
   findings: [Finding],
+  is_folding: Bool,
   capture: Capture,
   bus: Bus,
 ) -> [u8] {
   spans.flat_map(span => {
-    section(span, starting_in(span, false_syncs), found_in(span, findings), capture, bus)
+    inside = starting_in(span, false_syncs)
+    members = folded_together(inside, is_folding)
+    section(span, inside, found_in(span, findings), members, capture, bus)
   })
 }
 
@@ -35,19 +44,26 @@ spec fn found_in(span: Span, findings: [Finding]) -> [Finding] {
   findings.filter(finding => span.covers(finding.start()))
 }
 
+// Those of a span's false syncs that share a row.
+spec fn folded_together(inside: [FalseSync], is_folding: Bool) -> [FalseSync] {
+  if is_folding and foldable(inside).size >= 2 { foldable(inside) } else { [] }
+}
+
 spec fn section(
   span: Span,
   inside: [FalseSync],
   found: [Finding],
+  members: [FalseSync],
   capture: Capture,
   bus: Bus,
 ) -> [u8] {
   span_line(span, width_for(capture), capture, bus)
-    + merged(inside, found).flat_map(entry => entry_line(entry, width_for(capture), capture, bus))
+    + with_fold(merged(inside, found), members)
+      .flat_map(entry => entry_line(entry, width_for(capture), capture, bus))
 }
 
 // A row that's listed under a span.
-type Entry = false_sync(FalseSync) | finding(Finding)
+spec type Entry = false_sync(FalseSync) | finding(Finding) | folded(members: [FalseSync])
 
 // Puts two lists in one order of offset. At the same offset, the false sync comes first.
 spec fn merged(false_syncs: [FalseSync], findings: [Finding]) -> [Entry] {
@@ -81,10 +97,24 @@ pub proof fn findings_only_add_rows(false_syncs: [FalseSync], findings: [Finding
   }
 }
 
+// The members' rows go, and the one that they share stands where the first of them was.
+spec fn with_fold(entries: [Entry], members: [FalseSync]) -> [Entry] {
+  entries.flat_map(entry => in_place_of(entry, members))
+}
+
+spec fn in_place_of(entry: Entry, members: [FalseSync]) -> [Entry] {
+  if entry is :false_sync(rejected) and members.has(rejected) {
+    if rejected.start == members[0].start { [Entry.folded(members)] } else { [] }
+  } else {
+    [entry]
+  }
+}
+
 spec fn entry_line(entry: Entry, width: Int, capture: Capture, bus: Bus) -> [u8] {
   match entry {
     :false_sync(rejected) => false_sync_line(rejected, width, capture, bus)
     :finding(finding) => finding_line(finding, width, bus)
+    :folded(members) => folded_line(members, width)
   }
 }
 
@@ -112,6 +142,25 @@ spec fn false_sync_line(rejected: FalseSync, width: Int, capture: Capture, bus: 
     + ", "
     + reason_words(rejected, capture, bus)
   columns(width, signed_decimal(rejected.start), "-", what)
+}
+
+spec fn folded_line(members: [FalseSync], width: Int) -> [u8] {
+  first = members.first() else return []
+  what = "folded      "
+    + decimal_with_commas(members.size)
+    + " false syncs, the last at bit "
+    + signed_decimal(members[members.size - 1].start)
+    + ", fewest sync errors "
+    + signed_decimal(fewest_errors(members))
+  columns(width, signed_decimal(first.start), "-", what)
+}
+
+spec fn fewest_errors(members: [FalseSync]) -> Int {
+  claim every member in members { result <= member.errors }
+  claim members.is_empty() or any member in members { result == member.errors }
+
+  last = members.last() else return 32
+  min(fewest_errors(members[..members.size - 1]), last.errors)
 }
 
 spec fn finding_line(finding: Finding, width: Int, bus: Bus) -> [u8] {

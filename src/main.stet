@@ -1,4 +1,4 @@
-// resync BUS CAPTURE [--errors N] [--text] [--repair]
+// resync BUS CAPTURE [--errors N] [--text] [--repair] [--fold]
 must only panic explicitly
 
 import cli
@@ -20,6 +20,7 @@ data Options {
   errors: sync.Errors = 0,  // how many bits of a sync word may be wrong
   text: Bool,               // the capture is written as the digits 0 and 1
   repair: Bool,             // show the frames in gaps that have one flipped or dropped bit
+  fold: Bool,               // show the false syncs under each frame or gap as one row
 }
 
 Options is cli.Cli {
@@ -27,7 +28,8 @@ Options is cli.Cli {
   capture as "CAPTURE",
   errors as "-e --errors",
   text as "-t --text",
-  repair as "-r --repair"
+  repair as "-r --repair",
+  fold as "-f --fold"
 }
 
 // Each case holds the message for the user.
@@ -109,6 +111,7 @@ fn run(options: Options) {
             } else {
               none
             },
+            options.fold,
             recorded,
             specified,
           )
@@ -140,7 +143,7 @@ fn run(options: Options) {
     none
   }
 
-  listing.print(found, repairs, recorded, specified)
+  listing.print(found, repairs, options.fold, recorded, specified)
   if Stdout.flush() is :failed(reason) {
     lost = io.Error { path: "standard output", reason }
     fail Failure.write_failed("the output is incomplete: {lost.text()}")
