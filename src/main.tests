@@ -2,11 +2,12 @@
 import codec
 import sim
 import server/scenarios { CommandResult, run_command, start_command, write_file }
+import ./bus { Bus }
 import ./model_listing { model_listing, model_warns }
 import ./sender { demo_bus, digits, flipped, frame_digits, packed }
 import ./traffic {
   FewPieces, Pieces, any_short_bus, any_short_traffic, any_bus, any_bus_file, any_max_errors,
-  any_text_file, any_traffic,
+  any_quick_bus, any_text_file, any_traffic,
 }
 
 const demo_bus_file: [u8] = embed "../examples/demo.bus"
@@ -698,6 +699,43 @@ test "displaced frames keep their rows, and the other false syncs fold around th
     """
 
   expect_listing(byte_bus_file, input, "--fold --errors 1", expected)
+}
+
+// How many false syncs a line of the listing stands for.
+fn false_syncs_in(line: Str) -> Int {
+  (_, some(rest)) = line.cut_text("  folded      ") else return Int(line.contains("  false sync  "))
+  rest.cut(' ').0.replace(",", "").to_int() else panic("a folded row begins with its count")
+}
+
+fn lines_that_stay(listing: Str) -> List<Str> {
+  listing.lines().filter(line => false_syncs_in(line) == 0 or line.contains(displaced))
+}
+
+fn expect_folding(input: Str, on: Bus, repairs: Bool) {
+  max_errors = any_max_errors()
+  bus_file = any_bus_file(on)
+  command = "bus - --text --errors {max_errors} {if repairs { "--repair" } else { "" }}"
+  with_tool(() => {
+    write_file("bus", bus_file)
+    folded = run_command("{command} --fold", input: input)
+    expect folded
+      == CommandResult { stdout: model_listing(input, on, max_errors, repairs, folding: true) }
+
+    plain = run_command(command, input: input).stdout
+    expect lines_that_stay(folded.stdout) == lines_that_stay(plain)
+    expect folded.stdout.lines().sum(false_syncs_in) == plain.count("  false sync  ")
+  })
+}
+
+test "--fold gives the model's rows, which add up, and changes no other" (pieces: Pieces)
+    with scenarios {
+  on = any_quick_bus()
+  expect_folding(any_traffic(pieces, on), on, repairs: false)
+}
+
+test "--fold does the same with --repair" (pieces: FewPieces) with scenarios {
+  on = any_short_bus()
+  expect_folding(any_short_traffic(pieces, on), on, repairs: true)
 }
 
 fn refusal(message: Str) -> CommandResult {

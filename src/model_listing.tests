@@ -5,7 +5,7 @@ import ./model { model }
 import ./model_repair { model_findings }
 import ./repair { Finding }
 import ./sender { digits, number }
-import ./timeline { FalseSync, Span }
+import ./timeline { FalseSync, Span, Timeline }
 
 fn hex_digits(bits: Str) -> Text {
   padded = bits.pad_start(bits.size.round_up(4), '0')
@@ -79,6 +79,26 @@ fn repair_totals(findings: [Finding], unexplained: Int) -> Text {
     + "{grouped(findings.size - repairs.size)} ambiguous; bits still unexplained: {grouped(left)}\n"
 }
 
+// What each folded false sync has in place of its row, by offset: words for the first under its
+// span, and none for the rest. One that verifies isn't folded, since it has to be shown.
+fn model_folds(timeline: Timeline) -> Map<Int, Text?> {
+  var folds = Map<Int, Text?>()
+  for span in timeline.spans {
+    members = timeline.false_syncs.filter(rejected => {
+      span.start() <= rejected.start < span.end() and rejected.reason is :faulty(_)
+    })
+
+    if members.size < 2 { continue }
+    offsets = members.map(member => Int(member.start)).sorted()
+    errors = members.map(member => Int(member.errors)).sorted()
+    for offset in offsets { folds[offset] = none }
+    folds[offsets[0]] = "folded      {counted(members.size, "false sync")}, "
+      + "the last at bit {offsets[offsets.size - 1]}, fewest sync errors {errors[0]}"
+  }
+
+  folds
+}
+
 // Whether a file that's given without `--text` should be warned about.
 pub fn model_warns(file: [u8]) -> Bool {
   text = (file.strip_prefix("\u{feff}") else file).replace("\r", "\n")
@@ -87,11 +107,18 @@ pub fn model_warns(file: [u8]) -> Bool {
   symbols.size > 0 and symbols.all(symbol => symbol is '0' | '1')
 }
 
-pub fn model_listing(text: Str, on: Bus, max_errors: Int, repairs: Bool = false) -> Text {
+pub fn model_listing(
+  text: Str,
+  on: Bus,
+  max_errors: Int,
+  repairs: Bool = false,
+  folding: Bool = false,
+) -> Text {
   timeline = model(text, on, max_errors)
   spans = Map.of(timeline.spans, span => (Int(span.start()), span))
   false_syncs = Map.of(timeline.false_syncs, rejected => (Int(rejected.start), rejected))
   findings: List<Finding> = if repairs { model_findings(text, on, max_errors) } else { [] }
+  folds = if folding { model_folds(timeline) } else { Map<Int, Text?>() }
 
   var rows: List<(Text, Text, Text)> = [("offset", "bits", "what")]
   for offset in 0..text.size {
@@ -99,7 +126,9 @@ pub fn model_listing(text: Str, on: Bus, max_errors: Int, repairs: Bool = false)
       rows.push(("{offset}", "{span.end() - offset}", span_words(span, text, on)))
     }
 
-    if false_syncs.get(offset) is some(rejected) {
+    if folds.get(offset) is some(in_its_place) {
+      if in_its_place is some(words) { rows.push(("{offset}", "-", words)) }
+    } else if false_syncs.get(offset) is some(rejected) {
       why = reason_words(rejected, text, on)
       rows.push(("{offset}", "-", "false sync  sync errors {rejected.errors}, {why}"))
     }
