@@ -27,7 +27,10 @@ pub fn of(inside: [FalseSync]) -> Fold? {
   claim if result is some(fold) { fold.sums_up(foldable(inside)) }
 
   var fold = Fold { count: 0, first: 0, last: 0, fewest_errors: 0 }
-  for rejected in inside {
+  for index, rejected in inside {
+    invariant fold.count == foldable(inside[..index]).size
+    invariant fold.count == 0 or fold.sums_up(foldable(inside[..index]))
+
     if not takes(rejected) { continue }
     if fold.count == 0 {
       fold.first = rejected.start

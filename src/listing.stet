@@ -64,8 +64,17 @@ pub fn print(
     Stdout.write(span_row(span, width, capture, bus))
     folded = if is_folding { fold_under(span, timeline.false_syncs, listed) } else { none }
     spec members = folded_together(starting_in(span, timeline.false_syncs), is_folding)
+    prove if folded is some(shared) { shared.sums_up(members) } else { members.is_empty() }
     spec first = listed
     spec first_shown = shown
+    prove section(
+      span,
+      timeline.false_syncs[first..listed],
+      findings[first_shown..shown],
+      members,
+      capture,
+      bus,
+    ) == span_line(span, width, capture, bus)
     loop {
       invariant first <= listed <= timeline.false_syncs.size
       invariant every at in first..listed { span.covers(timeline.false_syncs[at].start) }
@@ -104,14 +113,27 @@ pub fn print(
       if timeline.false_syncs.get(listed) is some(rejected)
           and rejected.start < span.end()
           and rejected.start <= next_finding {
-        if folded is some(shared) and fold.takes(rejected) {
-          if rejected.start == shared.first { Stdout.write(folded_row(shared, width)) }
-        } else {
-          Stdout.write(false_sync_row(rejected, width, capture, bus))
-        }
-
+        prove starting_in(span, timeline.false_syncs).has(rejected)
+        prove members.has(rejected) == (folded is not none and fold.takes(rejected))
+        proof one_more_false_sync(
+          span,
+          timeline.false_syncs[first..listed + 1],
+          findings[first_shown..shown],
+          members,
+          capture,
+          bus,
+        )
+        print_false_sync(rejected, folded, proof_only(members), width, capture, bus)
         listed += 1
       } else if next_finding < span.end() {
+        proof one_more_finding(
+          span,
+          timeline.false_syncs[first..listed],
+          findings[first_shown..shown + 1],
+          members,
+          capture,
+          bus,
+        )
         Stdout.write(finding_row(findings[shown], width, bus))
         shown += 1
       } else {
@@ -132,9 +154,51 @@ pub fn print(
 // The span's false syncs begin at the index `first`.
 fn fold_under(span: Span, false_syncs: [FalseSync], first: Size) -> Fold? {
   require first <= false_syncs.size
+  proved require in_order(false_syncs)
+  proved require every at, rejected in false_syncs {
+    (at < first) == (rejected.start < span.start())
+  }
+
+  spec members = foldable(starting_in(span, false_syncs))
+  claim (result is not none) == (members.size >= 2)
+  claim if result is some(folded) { folded.sums_up(members) }
 
   rest = false_syncs[first..]
-  fold.of(rest[..rest.find_where(rejected => rejected.start >= span.end()) else rest.size])
+  count = rest.find_where(rejected => rejected.start >= span.end()) else rest.size
+  proof filter_is_a_slice(false_syncs, span, first, first + count)
+  fold.of(rest[..count])
+}
+
+// A false sync that's folded has no row, unless it's the first, which has the one that they share.
+fn print_false_sync(
+  rejected: FalseSync,
+  folded: Fold?,
+  members: ProofOnly<[FalseSync]>,
+  width: Size,
+  capture: Capture,
+  bus: Bus,
+) {
+  proved require rejected.fits(capture)
+  proved require if folded is some(shared) { shared.sums_up(members) }
+  proved require members.has(rejected) == (folded is not none and fold.takes(rejected))
+  claim io.printed() == line_for(rejected, members, width, capture, bus)
+
+  if folded is some(shared) and fold.takes(rejected) {
+    if rejected.start == shared.first { Stdout.write(folded_row(shared, width)) }
+  } else {
+    Stdout.write(false_sync_row(rejected, width, capture, bus))
+  }
+}
+
+spec fn line_for(
+  rejected: FalseSync,
+  members: [FalseSync],
+  width: Int,
+  capture: Capture,
+  bus: Bus,
+) -> [u8] {
+  if not members.has(rejected) { return false_sync_line(rejected, width, capture, bus) }
+  if rejected.start == members[0].start { folded_line(members, width) } else { [] }
 }
 
 // The run of false syncs that the loop takes for a span is all of those that start in it.
@@ -159,6 +223,46 @@ proof fn findings_are_a_slice(findings: [Finding], span: Span, first: Int, end: 
   if last >= 0 {
     findings_are_a_slice(findings[..last], span, min(first, last), min(end, last))
   }
+}
+
+// What a section gains from its last false sync, if no finding comes after that.
+proof fn one_more_false_sync(
+  span: Span,
+  inside: [FalseSync],
+  found: [Finding],
+  members: [FalseSync],
+  capture: Capture,
+  bus: Bus,
+) {
+  require inside.size > 0
+
+  spec rejected = inside[inside.size - 1]
+
+  require found.is_empty() or found[found.size - 1].start() < rejected.start
+
+  claim section(span, inside, found, members, capture, bus)
+    == section(span, inside[..inside.size - 1], found, members, capture, bus)
+      + line_for(rejected, members, width_for(capture), capture, bus)
+}
+
+// The same goes for its last finding.
+proof fn one_more_finding(
+  span: Span,
+  inside: [FalseSync],
+  found: [Finding],
+  members: [FalseSync],
+  capture: Capture,
+  bus: Bus,
+) {
+  require found.size > 0
+
+  spec finding = found[found.size - 1]
+
+  require inside.is_empty() or inside[inside.size - 1].start <= finding.start()
+
+  claim section(span, inside, found, members, capture, bus)
+    == section(span, inside, found[..found.size - 1], members, capture, bus)
+      + finding_line(finding, width_for(capture), bus)
 }
 
 fn row(width: Size, offset: Str, bits: Str, what: Str) -> Text {
@@ -188,6 +292,10 @@ fn false_sync_row(rejected: FalseSync, width: Size, capture: Capture, bus: Bus) 
 }
 
 fn folded_row(folded: Fold, width: Size) -> Text {
+  claim every members: [FalseSync] {
+    if folded.sums_up(members) { result == folded_line(members, width) }
+  }
+
   count = "{folded.count.with_commas()} false syncs"
   rest = "the last at bit {folded.last}, fewest sync errors {folded.fewest_errors}"
   row(width, "{folded.first}", "-", "folded      {count}, {rest}")
