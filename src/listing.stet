@@ -1,7 +1,7 @@
 // Writes a timeline for a person to read: a line for each frame, gap and false sync, and totals.
 // With --repair, there's also a line for each finding, and one more of totals. With --fold, the
 // false syncs under a frame or a gap can share a line.
-part listing_format
+part listing_format, proofs/listing
 
 import codec
 import io
