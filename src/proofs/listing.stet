@@ -131,7 +131,6 @@ proof fn sections_add_up(
 
   if spans.last() is some(span) {
     inside = starting_in(span, false_syncs)
-    still_in_order(span, false_syncs)
     section_adds_up(inside, found_in(span, findings), is_folding)
     sections_add_up(spans[..spans.size - 1], false_syncs, findings, is_folding)
   }
@@ -157,13 +156,6 @@ proof fn tally_so_far(inside: [FalseSync], found: [Finding], members: [FalseSync
 
   if inside.size > 0 { tally_so_far(inside[..inside.size - 1], found, members) }
   if found.size > 0 { tally_so_far(inside, found[..found.size - 1], members) }
-}
-
-proof fn still_in_order(span: Span, false_syncs: [FalseSync]) {
-  require in_order(false_syncs)
-  claim in_order(starting_in(span, false_syncs))
-
-  if false_syncs.size > 0 { still_in_order(span, false_syncs[..false_syncs.size - 1]) }
 }
 
 proof fn spans_share_out(spans: [Span], false_syncs: [FalseSync]) {
