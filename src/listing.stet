@@ -67,6 +67,8 @@ pub fn print(
     prove if folded is some(shared) { shared.sums_up(members) } else { members.is_empty() }
     spec first = listed
     spec first_shown = shown
+
+    // So far, the section is just the span's own row.
     prove section(
       span,
       timeline.false_syncs[first..listed],
@@ -75,6 +77,7 @@ pub fn print(
       capture,
       bus,
     ) == span_line(span, width, capture, bus)
+
     loop {
       invariant first <= listed <= timeline.false_syncs.size
       invariant every at in first..listed { span.covers(timeline.false_syncs[at].start) }
@@ -109,31 +112,24 @@ pub fn print(
             bus,
           )
 
+      spec inside = timeline.false_syncs[first..listed]
+      spec found = findings[first_shown..shown]
       next_finding = findings.get(shown)?.start() else capture.size
       if timeline.false_syncs.get(listed) is some(rejected)
           and rejected.start < span.end()
           and rejected.start <= next_finding {
         prove starting_in(span, timeline.false_syncs).has(rejected)
         prove members.has(rejected) == (folded is not none and fold.takes(rejected))
-        proof one_more_false_sync(
-          span,
-          timeline.false_syncs[first..listed + 1],
-          findings[first_shown..shown],
-          members,
-          capture,
-          bus,
-        )
+
+        // The section grows by just what's printed here.
+        proof one_more_false_sync(span, inside, rejected, found, members, capture, bus)
+        prove timeline.false_syncs[first..listed + 1] == inside + [rejected]
         print_false_sync(rejected, folded, proof_only(members), width, capture, bus)
         listed += 1
       } else if next_finding < span.end() {
-        proof one_more_finding(
-          span,
-          timeline.false_syncs[first..listed],
-          findings[first_shown..shown + 1],
-          members,
-          capture,
-          bus,
-        )
+        // So it does for a finding.
+        proof one_more_finding(span, inside, found, findings[shown], members, capture, bus)
+        prove findings[first_shown..shown + 1] == found + [findings[shown]]
         Stdout.write(finding_row(findings[shown], width, bus))
         shown += 1
       } else {
@@ -190,17 +186,6 @@ fn print_false_sync(
   }
 }
 
-spec fn line_for(
-  rejected: FalseSync,
-  members: [FalseSync],
-  width: Int,
-  capture: Capture,
-  bus: Bus,
-) -> [u8] {
-  if not members.has(rejected) { return false_sync_line(rejected, width, capture, bus) }
-  if rejected.start == members[0].start { folded_line(members, width) } else { [] }
-}
-
 // The run of false syncs that the loop takes for a span is all of those that start in it.
 proof fn filter_is_a_slice(false_syncs: [FalseSync], span: Span, first: Int, end: Int) {
   require 0 <= first <= end <= false_syncs.size
@@ -223,46 +208,6 @@ proof fn findings_are_a_slice(findings: [Finding], span: Span, first: Int, end: 
   if last >= 0 {
     findings_are_a_slice(findings[..last], span, min(first, last), min(end, last))
   }
-}
-
-// What a section gains from its last false sync, if no finding comes after that.
-proof fn one_more_false_sync(
-  span: Span,
-  inside: [FalseSync],
-  found: [Finding],
-  members: [FalseSync],
-  capture: Capture,
-  bus: Bus,
-) {
-  require inside.size > 0
-
-  spec rejected = inside[inside.size - 1]
-
-  require found.is_empty() or found[found.size - 1].start() < rejected.start
-
-  claim section(span, inside, found, members, capture, bus)
-    == section(span, inside[..inside.size - 1], found, members, capture, bus)
-      + line_for(rejected, members, width_for(capture), capture, bus)
-}
-
-// The same goes for its last finding.
-proof fn one_more_finding(
-  span: Span,
-  inside: [FalseSync],
-  found: [Finding],
-  members: [FalseSync],
-  capture: Capture,
-  bus: Bus,
-) {
-  require found.size > 0
-
-  spec finding = found[found.size - 1]
-
-  require inside.is_empty() or inside[inside.size - 1].start <= finding.start()
-
-  claim section(span, inside, found, members, capture, bus)
-    == section(span, inside, found[..found.size - 1], members, capture, bus)
-      + finding_line(finding, width_for(capture), bus)
 }
 
 fn row(width: Size, offset: Str, bits: Str, what: Str) -> Text {
