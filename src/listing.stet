@@ -121,15 +121,17 @@ pub fn print(
         prove starting_in(span, timeline.false_syncs).has(rejected)
         prove members.has(rejected) == (folded is not none and fold.takes(rejected))
 
-        // The section grows by just what's printed here.
-        proof one_more_false_sync(span, inside, rejected, found, members, capture, bus)
+        // The span's rows grow by just what's printed here.
         prove timeline.false_syncs[first..listed + 1] == inside + [rejected]
+        prove with_fold(merged(inside + [rejected], found), members)
+          == with_fold(merged(inside, found), members) + in_place_of(:false_sync(rejected), members)
         print_false_sync(rejected, folded, proof_only(members), width, capture, bus)
         listed += 1
       } else if next_finding < span.end() {
-        // So it does for a finding.
-        proof one_more_finding(span, inside, found, findings[shown], members, capture, bus)
+        // The same goes for a finding.
         prove findings[first_shown..shown + 1] == found + [findings[shown]]
+        prove with_fold(merged(inside, found + [findings[shown]]), members)
+          == with_fold(merged(inside, found), members) + [Entry.finding(findings[shown])]
         Stdout.write(finding_row(findings[shown], width, bus))
         shown += 1
       } else {
@@ -184,6 +186,18 @@ fn print_false_sync(
   } else {
     Stdout.write(false_sync_row(rejected, width, capture, bus))
   }
+}
+
+// What's printed when a false sync's turn comes.
+spec fn line_for(
+  rejected: FalseSync,
+  members: [FalseSync],
+  width: Int,
+  capture: Capture,
+  bus: Bus,
+) -> [u8] {
+  if not members.has(rejected) { return false_sync_line(rejected, width, capture, bus) }
+  if rejected.start == members[0].start { folded_line(members, width) } else { [] }
 }
 
 // The run of false syncs that the loop takes for a span is all of those that start in it.

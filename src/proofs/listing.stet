@@ -1,53 +1,5 @@
-// Lemmas about the rows under a frame or a gap: how they grow, and what folding does to them.
+// What folding does to the rows under a frame or a gap, as listing_format.stet describes them.
 part of listing
-
-// What's printed when a false sync's turn comes.
-spec fn line_for(
-  rejected: FalseSync,
-  members: [FalseSync],
-  width: Int,
-  capture: Capture,
-  bus: Bus,
-) -> [u8] {
-  if not members.has(rejected) { return false_sync_line(rejected, width, capture, bus) }
-  if rejected.start == members[0].start { folded_line(members, width) } else { [] }
-}
-
-// What a section gains from a false sync that comes after all of its findings.
-proof fn one_more_false_sync(
-  span: Span,
-  inside: [FalseSync],
-  rejected: FalseSync,
-  found: [Finding],
-  members: [FalseSync],
-  capture: Capture,
-  bus: Bus,
-) {
-  require found.is_empty() or found[found.size - 1].start() < rejected.start
-  claim section(span, inside + [rejected], found, members, capture, bus)
-    == section(span, inside, found, members, capture, bus)
-      + line_for(rejected, members, width_for(capture), capture, bus)
-
-  prove merged(inside + [rejected], found) == merged(inside, found) + [Entry.false_sync(rejected)]
-}
-
-// What it gains from a finding that comes after all of its false syncs.
-proof fn one_more_finding(
-  span: Span,
-  inside: [FalseSync],
-  found: [Finding],
-  finding: Finding,
-  members: [FalseSync],
-  capture: Capture,
-  bus: Bus,
-) {
-  require inside.is_empty() or inside[inside.size - 1].start <= finding.start()
-  claim section(span, inside, found + [finding], members, capture, bus)
-    == section(span, inside, found, members, capture, bus)
-      + finding_line(finding, width_for(capture), bus)
-
-  prove merged(inside, found + [finding]) == merged(inside, found) + [Entry.finding(finding)]
-}
 
 // The rows under a span, as `section` lists them.
 spec fn rows_under(inside: [FalseSync], found: [Finding], is_folding: Bool) -> [Entry] {
