@@ -35,18 +35,34 @@ false sync  sync errors 0, verifies but overlaps the frame above: address 0x13, 
 
 ## Usage
 
-    resync BUS CAPTURE [--errors N] [--text] [--repair]
+    resync BUS CAPTURE [--errors N] [--text] [--repair] [--fold]
 
 - `CAPTURE` is raw bytes, with each byte's highest bit first, or `-` for standard input.
 - With `--text` (`-t`) it's the digits 0 and 1, of any number. White space and `#` comments are
   ignored. A capture like that without `--text` gets a warning, and is still scanned as raw bytes.
 - `--errors` (`-e`) is how many bits of a sync word may be wrong, from 0 (the default) to 32.
 - `--repair` (`-r`) adds the rows and the last line that are described under Repairs.
+- `--fold` (`-f`) gives the false syncs under each frame or gap one row, as described under Folding.
 - A UTF-8 byte-order mark at the start of a bus file or a text capture is skipped.
 
 It exits with 0 after any scan, even one that finds no frames, with 2 for a wrong option or a file
 that's unreadable or malformed, and with 3 if the listing couldn't be written. If its reader goes
 away, as after `| head`, it ends quietly with 141.
+
+## Folding
+
+If you allow many errors, or the line idles on its sync word, false syncs can bury the other rows.
+With `--fold`, two or more that are under the same frame or gap share one row, which has the first
+one's offset and stands where its row would.
+
+```text
+    80     240  gap
+    80       -  folded      3 false syncs, the last at bit 240, fewest sync errors 0
+```
+
+A false sync that's alone keeps its row. **So does a displaced frame,** since no other row shows what
+it says, and it counts for none of a folded row's numbers. Its row doesn't split a fold, and nor does
+a `repair` or an `ambiguous` row. The totals still count every false sync.
 
 ## Repairs
 
@@ -109,6 +125,8 @@ An idle line that's one bit from the sync word, as zeros are from 0x00000001, ta
 
 The capture and its matches are held in memory, at about 50 bytes a match. That adds up if you allow
 many errors: 1 MB of noise has 28,000 matches at `--errors 8`, and 8 million at `--errors 32`.
+`--fold` shortens the listing, but still holds every match. With it, 10 MB of a line that idles on
+the sync word 0x55555555 has 40 million matches, and takes 12 seconds and 2 GB.
 
 ## What's proved
 
@@ -124,9 +142,14 @@ For every capture, bus and number of errors:
   has, or the payload's first 256 bytes if it's displaced.
 - The fast scan, which tests eight offsets at a time, finds the same matches as the bit-by-bit scan,
   and those are all the matches that there are.
-- The listing is exactly that of these frames, gaps and false syncs, byte for byte. Each has one
-  row, in order, with each false sync under the frame or gap that it starts in. The totals count
-  them, and the unexplained bits are all those that aren't in a frame.
+- The listing is exactly that of these frames, gaps and false syncs, byte for byte. Without
+  `--fold`, each has one row, in order, with each false sync under the frame or gap that it starts
+  in. The totals count them, and the unexplained bits are all those that aren't in a frame.
+- With `--fold`, a frame or a gap has a folded row just if two or more of its false syncs aren't
+  displaced frames. That row has their count, their first and last offsets and their fewest errors.
+  Every false sync has its own row or is in exactly one folded row, so the rows add up to the total.
+- Folding never changes, hides or reorders the row of a frame, a gap, a displaced frame, a repair or
+  an ambiguous offset, and leaves the heading and the totals as they are.
 - Every repair is true to the capture: undoing the one damage that it names gives a frame that
   verifies, with the sync errors, the address, the length and the payload that the row gives.
 - Each repair lies inside one gap, and repairs never overlap. Wherever a frame fits, there's a repair
@@ -160,7 +183,7 @@ say nothing of time or memory.
   with long division for generated polynomials of 1 to 32 bits.
 - That damage doesn't slow a scan down. Scripts put a time limit on captures with many long lengths,
   and on `--repair` for 100 MB of noise, 100 MB of damaged traffic and a bus that idles on its sync
-  word.
+  word. Another does so for `--fold`, on an idle line and on a million frames and gaps.
 - That a warning that can't be written changes neither the listing nor the exit code.
 - Parsing the command line, the warning's words, the words, line and column in a refusal, and which
   exit code each failure gets.
@@ -176,6 +199,9 @@ at offsets past 2^32.
 
 Repairs are compared with a slow model that tries every damage at every offset, for up to 8 pieces
 of traffic on buses whose `max_length` is at most 4, and for single frames of up to 257 bytes.
+
+Folded listings are compared with the slow model's, for up to 60 pieces on buses whose `max_length`
+is at most 20, and with `--repair` for the same traffic as repairs are.
 
 No proof says that a frame or a repair was really sent: noise passes a check field of n bits about once in 2^n
 tries. A damaged length that passes displaces the frames that it reaches over, so set `max_length`
