@@ -130,65 +130,81 @@ the sync word 0x55555555 has 40 million matches, and takes 12 seconds and 2 GB.
 
 ## What's proved
 
-For every capture, bus and number of errors:
+These hold for every capture, bus and number of errors.
+
+**Frames and false syncs**
 
 - Every frame begins at a sync match within the allowed errors, and its check field equals the CRC
-  worked out a bit at a time. Its address, length and payload are the capture's bits.
+  worked out a bit at a time.
 - Frames never overlap, and frames plus gaps cover every bit of the capture exactly once.
-- Every sync match is a frame or a false sync, and never both. A false sync gets the first reason
-  that applies, and a length is only given if its whole header is in the capture. A match that
-  verifies is only ever rejected for starting inside another frame.
-- Every match that verifies is shown with the address, the length and the payload that the capture
-  has, or the payload's first 256 bytes if it's displaced.
+- Every sync match is a frame or a false sync, and never both. A false sync's reason is true, and is
+  the first that applies, in the order that NOTES.md gives.
+- A match that verifies is only ever rejected for starting inside another frame. Either way, it's
+  shown with the address, the length and the payload that the capture has, or the payload's first 256
+  bytes if it's displaced.
 - The fast scan, which tests eight offsets at a time, finds the same matches as the bit-by-bit scan,
   and those are all the matches that there are.
-- The listing is exactly that of these frames, gaps and false syncs, byte for byte. Without
-  `--fold`, each has one row, in order, with each false sync under the frame or gap that it starts
-  in. The totals count them, and the unexplained bits are all those that aren't in a frame.
-- With `--fold`, a frame or a gap has a folded row just if two or more of its false syncs aren't
-  displaced frames. That row has their count, their first and last offsets and their fewest errors.
-  Every false sync has its own row or is in exactly one folded row, so the rows add up to the total.
-- Folding never changes, hides or reorders the row of a frame, a gap, a displaced frame, a repair or
-  an ambiguous offset, and leaves the heading and the totals as they are.
+
+**Repairs**
+
 - Every repair is true to the capture: undoing the one damage that it names gives a frame that
   verifies, with the sync errors, the address, the length and the payload that the row gives.
-- Each repair lies inside one gap, and repairs never overlap. Wherever a frame fits, there's a repair
-  that shows it or an ambiguous row, unless it starts inside an earlier repair.
-- A row is only ambiguous if two different frames fit there. A repair names a flip if one explains
-  its frame, and then the lowest offset that does.
-- `--repair` adds one row for each of these, under its gap, and a last line that counts them. The
-  other rows and the totals stay the same, byte for byte.
-- A capture has its file's bits, in order, and a raw one has every byte unchanged. A text capture is
-  refused if, and only if, it has something other than bits, white space and comments.
-- A bus file or a text capture is parsed without the one byte-order mark that it may begin with, so
-  adding one to a file that had none changes neither the bus nor the bits.
-- A raw capture gets one warning if it would have had at least one bit as a text capture. There's
-  none otherwise, and none if either file is refused.
-- A bus file is accepted if, and only if, it has each required key and no unknown or repeated one,
-  each value fits its field, and the polynomial isn't 0. The bus has the file's values, and defaults
-  for the keys that it leaves out.
-- The files that are read are the ones that were named, and they're scanned once.
-- Nothing is printed on standard output if either file is refused. The exit code isn't 0 then, or if
-  output was lost. Once the options are accepted, it's 0 only if the listing was printed.
-- No index or sum in the tool's own code goes out of range. A count that goes up by one may be left
-  to a check at run time.
+- Each repair lies inside one gap, and repairs never overlap.
+- Wherever a frame fits, there's a repair that shows it or an ambiguous row, unless it starts inside
+  an earlier repair. That an ambiguous row hides no frame that starts after it is only tested.
+- An offset gets a repair only if just one frame fits there, and is ambiguous only if several do.
+- If several damages explain a repair, it names a flip rather than a drop, and then the lowest offset.
 
-The proofs start at the options that the command line was parsed into, and at the bytes that were
-read. They end where the listing is handed to standard output. They're about runs that finish, and
-say nothing of time or memory.
+**The listing**
+
+- Without `--fold`, each frame, gap and false sync has one row, in order, with each false sync under
+  the frame or gap that it starts in. The totals count them, and the unexplained bits are all those
+  that aren't in a frame. The proof covers every byte of the listing.
+- `--repair` adds a row under its gap for each repair and each ambiguous offset, and a last line that
+  counts them. Nothing else changes.
+- With `--fold`, a frame or a gap has a folded row if, and only if, it has two or more false syncs
+  that aren't displaced frames. The row has their count, their first and last offsets and their
+  fewest errors.
+- Every false sync has its own row or is in exactly one folded row, so the rows add up to the total.
+- Folding never changes, hides or reorders the row of a frame, a gap, a displaced frame, a repair or
+  an ambiguous offset, and leaves the heading and the totals as they are.
+
+**Files and exit codes**
+
+- The listing is that of the two files that you named, and it's printed once.
+- A capture has its file's bits, in order, and a raw one has every byte unchanged.
+- A text capture is malformed if, and only if, it has something other than bits, white space and
+  comments.
+- A bus file is well formed if, and only if, each of its settings has a known key and a number that
+  fits, no key is repeated, no required key is missing, and the polynomial isn't 0. The bus has the
+  file's values, and defaults for the keys that it leaves out.
+- Adding a byte-order mark to a bus file or a text capture that had none changes neither the bus nor
+  the bits.
+- Without `--text`, a capture gets one warning if `--text` would have accepted it and found at least
+  one bit. There's none otherwise, and none if either file is refused.
+- Nothing is printed on standard output if either file is refused. Once the options are accepted, the
+  exit code is 0 only if the whole listing was printed.
+
+No index or sum in the tool's own code goes out of range, though a count that goes up by one may be
+left to a check at run time.
+
+The proofs start after the command line has been parsed and the files' bytes have been read. They end
+where the listing is handed to standard output. They're about runs that finish, and say nothing of
+time or memory. Nor do they promise a listing for files that are well formed, since a file may be
+unreadable.
 
 ## What's only tested
 
 - That the bit-at-a-time CRC is the standard one. It's compared with published check values, and
   with long division for generated polynomials of 1 to 32 bits.
 - That damage doesn't slow a scan down. Scripts put a time limit on captures with many long lengths,
-  and on `--repair` for 100 MB of noise, 100 MB of damaged traffic and a bus that idles on its sync
-  word. Another does so for `--fold`, on an idle line and on a million frames and gaps.
+  and on `--repair` for 100 MB of noise, 100 MB of damaged traffic and just 50 KB of a line that
+  idles on its sync word. (A few MB of that take minutes: see REVIEWS.md.) Another does so for
+  `--fold`, on an idle line and on a million frames and gaps.
 - That a warning that can't be written changes neither the listing nor the exit code.
 - Parsing the command line, the warning's words, the words, line and column in a refusal, and which
   exit code each failure gets.
-- That the command doesn't refuse valid files for some other reason. The proofs allow that, since a
-  file may be unreadable.
+- That the command accepts files that are readable and well formed.
 
 The tests also generate buses and damaged traffic, with payloads of up to 300 bytes, and write them
 as bus files and as binary and text captures. They compare all that the command prints with a slow
