@@ -63,3 +63,68 @@ examples/demo.bus and `--repair`.
 The claim that no fitting frame is passed over shares `Finding.end` with the search. In a scratch
 copy where an ambiguous row skipped 32 offsets and not one, all 154 claims were still proved. The
 program is right today, and its tests compare this with a slow model.
+
+## 2027-01-07, second review, at 2aa7552
+
+One bug, in what README.md promises of a 32-bit check field. No listing broke a rule, and no panic or
+lost data was found. The slow `--repair` above is still there.
+
+### What was tried
+The first review compared listings with the rules. This one compared them with **what was sent**.
+- 430,000 frames with one flipped or dropped bit, at every place, between two intact frames. They
+  covered eight buses, `--errors` of 0, 2 and 4, and frames back to back or parted by zeros, ones or
+  noise. What an intact neighbor said was never lost.
+- 10 million frames with one or two bad bits, or a doubled bit, mostly with 32-bit check fields.
+- Non-blocking pipes, a reader that stalls for 70 s, terminals, sockets, a device that hangs up, input
+  that's partly read, FIFOs, /proc, signals, a limit on file size, and odd file names.
+- Repairs and a fold past 4 GiB, 100 MB of text in seven shapes, and 100 MB of damaged traffic on six
+  buses. Without the new options, it's as fast as the builds from before `--repair` and `--fold`.
+
+### Bug: a wrong repair can be 10,000 times likelier than README.md says
+This is CRC-32/MPEG-2, as in test/repair.sh, on a line that idles low. The frame sent was
+`1acffc1d 92 02 4869 6c3fa594`, which is address 0x92 and payload 4869. It lost its bits 32 and 64.
+
+    printf '%s\n' sync=0x1acffc1d address_bits=8 length_bits=8 check_bits=32 \
+      check_polynomial=0x04c11db7 check_initial=0xffffffff > mpeg.bus
+    python3 -c "open('two.bin', 'wb').write(bytes.fromhex('1acffc1d240490d3b0fe9650000000'))"
+    tmp/main mpeg.bus two.bin --repair
+
+**The right answer,** by README.md's table, is that a frame with two bad bits, a 2-byte payload and a
+32-bit check field gets a wrong repair about 1 time in 30 million. Its exceptions are a poor polynomial
+and a `check_initial` of 0, and this bus has neither. The owner asked for those odds, and they tell a
+user that such a repair can be trusted.
+
+**What it did:** `a 1 dropped before bit 62: address 0x24, length 4, payload 90d3d87f`, with no
+warning. The row obeys the rules for repairs, so it's the promise that's false. With random addresses,
+payloads and places for the two flips or drops:
+
+| Check field, with `check_initial` all ones | After each frame | Frames | Wrong repairs | Wrong `frame` rows |
+|-|-|-|-|-|
+| 0x04c11db7 | zeros | 1,000,000 | 345, or **1 in 2,900** | 75 |
+| 0x1edc6f41 | zeros | 300,000 | 101, or 1 in 3,000 | 25 |
+| 0x04c11db7 | ones | 1,000,000 | 1 | 0 |
+| 0x04c11db7 | the next frame | 1,000,000 | 0 | 0 |
+| 0x04c11db7, `check_final_xor` all ones | zeros | 1,000,000 | 0 | 0 |
+
+With an empty payload, the bus above got 17 to 56 wrong repairs in 100,000, whatever came next.
+
+### For the owner to decide
+These follow the rules, and go on from the first review's six.
+
+7. **With the default `check_initial`, one dropped bit can give a wrong `frame`,** however wide the
+   check field. Leave `check_initial` out of the bus above, and send `1acffc1d 12 02 4869 0ddd45f2`
+   and then zeros, less the address's first bit. That's `1acffc1d240490d21bba8be40000`, which is listed
+   as `frame  sync errors 0, address 0x24, length 4, payload 90d21bba`, with no unexplained bits, even
+   with `--repair`. On a line that idles low, this befell 1 in 190 of 200,000 such frames with one bad
+   bit. README.md gives only "once in 2^n" for frames, and warns of an initial 0 only for repairs.
+8. **One bad bit is enough for a wrong repair,** where README.md warns of two. With a 16-bit check
+   field, the sync word 0x00000001, a line that idles low and `--errors 2`, 41 of 4,032 such frames got
+   a wrong repair, and what they said was never shown. With 0xaaaaaaaa it was 7 of 4,240. Frames of 300
+   bytes, too long to repair, were "repaired" as shorter ones 4 times in 40,000.
+9. **A doubled bit can be repaired into a wrong frame.** SPEC.md has no such damage, but a probe whose
+   clock drifts the other way gives it. On examples/demo.bus, 1 in 110 frames with an empty payload and
+   one doubled bit got a wrong repair, and on the bus above 1 in 160.
+10. **A frame is shown twice (item 2) after a drop early in its own sync word, too.** On
+    examples/demo.bus, send address 2 with payload 4869, and then any frame less its first bit. That one
+    is both a displaced frame and a repair. For frames back to back, 1 in 70 single bad bits got a frame
+    shown twice, and 1 in 27 at `--errors 2`.
