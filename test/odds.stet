@@ -16,12 +16,7 @@ const idle_bytes = 128
 const frames_in_a_capture = 1000
 
 // What comes before and after each damaged frame.
-table Line | words: Str {
-  low      | "low"
-  high     | "high"
-  noise    | "noise"
-  frames   | "frames"
-}
+type Line = low | high | noise | frames
 
 // A bad bit is as likely to be flipped as dropped.
 table Harm | words: Str    | bad_bits: Int {
@@ -44,14 +39,57 @@ data Trial {
 const from_zero = Crc { width: 32, polynomial: 0x04c1_1db7 }
 const mpeg = Crc { ..from_zero, initial: 0xffff_ffff }
 const ccitt = Crc { width: 16, polynomial: 0x1021, initial: 0xffff }
+const narrow = Crc { width: 8, polynomial: 0x07, initial: 0xff }
 
-fn frame_trials() -> List<Trial> { [Trial { crc: from_zero, harm: :one_bad }] }
-
-fn repair_trials() -> List<Trial> {
+// These try each condition that README.md names, and the cures that it suggests.
+fn one_bad_bit_trials() -> List<Trial> {
+  at_risk = Trial { crc: from_zero, harm: :one_bad }
+  like_the_line = Trial { crc: ccitt, harm: :one_bad, sync_word: 1, count: 2000 }
   [
-    Trial { crc: Crc { ..ccitt, polynomial: 0x8005 }, harm: :two_bad },
-    Trial { crc: mpeg, harm: :two_bad, count: 300_000 },
-    Trial { crc: ccitt, harm: :one_bad, sync_word: 1, max_errors: 2, count: 2000 },
+    at_risk,
+    Trial { ..at_risk, length: 32 },
+    Trial { ..at_risk, max_errors: 2 },
+    Trial { ..at_risk, max_length: 2 },
+    Trial { ..at_risk, line: :high },
+    Trial { ..at_risk, line: :frames },
+    Trial { ..at_risk, line: :frames, length: 0 },
+    Trial { ..at_risk, crc: Crc { ..from_zero, final_xor: 0xffff_ffff } },
+    Trial { ..at_risk, crc: Crc { ..from_zero, initial: 0x8000_0000 } },
+    Trial { ..at_risk, crc: mpeg },
+    Trial { ..at_risk, crc: Crc { ..ccitt, initial: 0 } },
+    Trial { ..at_risk, crc: ccitt },
+    Trial { ..at_risk, crc: Crc { ..ccitt, final_xor: 0xffff }, line: :high, length: 0 },
+    Trial { ..at_risk, crc: narrow },
+    Trial { ..at_risk, crc: ccitt, length: 300, count: 50_000 },
+    Trial { ..at_risk, crc: ccitt, line: :noise, max_errors: 8, count: 10_000 },
+    like_the_line,
+    Trial { ..like_the_line, max_errors: 2 },
+    Trial { ..like_the_line, max_errors: 2, crc: mpeg },
+    Trial { ..like_the_line, max_errors: 2, sync_word: 0xaaaa_aaaa, count: 10_000 },
+  ]
+}
+
+fn worse_damage_trials() -> List<Trial> {
+  two = Trial { crc: mpeg, harm: :two_bad }
+  doubled = Trial { crc: mpeg, harm: :doubled }
+  [
+    Trial { ..two, crc: narrow },
+    Trial { ..two, crc: narrow, length: 32, count: 10_000 },
+    Trial { ..two, crc: ccitt },
+    Trial { ..two, crc: ccitt, length: 32 },
+    Trial { ..two, crc: ccitt, length: 256, count: 10_000 },
+    Trial { ..two, crc: Crc { ..ccitt, polynomial: 0x8005 } },
+    Trial { ..two, crc: from_zero },
+    Trial { ..two, count: 300_000 },
+    Trial { ..two, max_length: 2 },
+    Trial { ..two, line: :frames },
+    Trial { ..two, line: :frames, length: 0 },
+    Trial { ..two, crc: Crc { ..mpeg, final_xor: 0xffff_ffff } },
+    Trial { ..doubled, crc: ccitt },
+    Trial { ..doubled, crc: Crc { ..ccitt, final_xor: 0xffff }, length: 0 },
+    doubled,
+    Trial { ..doubled, line: :frames, length: 0 },
+    Trial { ..doubled, crc: Crc { ..mpeg, final_xor: 0xffff_ffff } },
   ]
 }
 
@@ -186,7 +224,7 @@ fn Trial.row(self) -> Text {
   wrong = @measure()
   cells: List<Text> = [
     check,
-    @line.words,
+    @line.name,
     "{@length}",
     harm,
     @count.with_commas(),
@@ -208,7 +246,7 @@ fn table_for(trials: [Trial]) -> Text {
 }
 
 fn main() -> u8 {
-  missing = [table_for(frame_trials()), table_for(repair_trials())].filter(
+  missing = [table_for(one_bad_bit_trials()), table_for(worse_damage_trials())].filter(
     measured => not readme.contains("\n\n{measured}\n")
   )
   for measured in missing {
