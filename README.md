@@ -3,7 +3,8 @@
 Finds the frames in a damaged capture of a serial bus. It slides a 128-bit window over the bits,
 looks for the bus's 32-bit sync word at every bit offset, and confirms each candidate by its check
 field. It lists the frames, the unexplained gaps between them, and the false syncs that it rejected.
-With `--repair`, it also finds the frames in those gaps that have one flipped or dropped bit.
+With `--repair`, it also finds the frames in those gaps that have one flipped or dropped bit. A
+damaged frame can verify as another, so see [how often a row is wrong](#how-often-a-row-is-wrong).
 
     stet build -o tmp/resync
     tmp/resync examples/demo.bus examples/demo.txt --text --errors 2
@@ -81,22 +82,112 @@ repairs: 1 flipped, 1 dropped, 1 ambiguous; bits still unexplained: 66
 
 An offset where just one frame fits gets a `repair` row, and one where several do is `ambiguous`. A
 repair isn't a frame, since the capture doesn't verify there, so the other rows and totals stay as
-they are. The last number is the unexplained bits, less those that repairs take.
+they are. The last number is the unexplained bits, less those that repairs take. **A repair can be
+wrong:** the odds are below.
 
-**A frame with two bad bits can by chance fit as a wrong one.** If it has n bits after its sync word,
-there are about 2n ways to mend it, and each passes a check field of w bits about once in 2^w. So
-about 2n / 2^w wrong frames fit. That doubles for each bit less of check field, and for a frame
-that's twice as long.
+## How often a row is wrong
 
-| Check field | 2-byte payload | 32 bytes | 256 bytes |
-|-|-|-|-|
-| 8 bits | 1 in 3 | usually | nearly always |
-| 16 bits | 1 in 700 | 1 in 110 | 1 in 16 |
-| 32 bits | 1 in 30 million | 1 in 7 million | 1 in a million |
+A `frame` row says that the capture verifies there, and a `repair` row that it would with one bit
+undone. Neither says that the frame was sent. Noise passes a check field of w bits about once in
+2^w tries, but **a damaged frame can pass far more often, even with a 32-bit check field.**
 
-These are rough, and a poor polynomial or a `check_initial` of 0 can do worse. Where several wrong
-frames fit, the row is `ambiguous`. The same chance makes a frame with one bad bit ambiguous, and
-turns a sync match in noise into a repair, so keep `--errors` low.
+These odds were counted by test/odds.stet, on frames with random addresses and payloads, each
+damaged at random places. A *bad bit* is as likely to be flipped as dropped. Before and after each
+frame, the *line* has 128 bytes of zeros (low), of ones (high) or of noise, or else an intact frame
+(frames). The address and the length have 8 bits each, or the length 16 for payloads of 256 *bytes*
+and more. The sync word is 0x1acffc1d, and `--errors` is 0, unless a row says otherwise. A check
+field is given by its `check_polynomial`, with a hex digit for every four bits, from its
+`check_initial`, and by any `check_final_xor`. The odds are for each damaged frame, and "none" means
+none of those sent, not never.
+
+### With one bad bit
+
+| Check field | Line | Bytes | Damage | Sent | Wrong frames | Wrong repairs |
+|-|-|-|-|-|-|-|
+| 0x04c11db7 from 0 | low | 2 | 1 bad bit | 100,000 | 1 in 190 | none |
+| 0x04c11db7 from 0 | low | 32 | 1 bad bit | 100,000 | 1 in 700 | none |
+| 0x04c11db7 from 0 | low | 2 | 1 bad bit, `-e 2` | 100,000 | 1 in 94 | none |
+| 0x04c11db7 from 0 | low | 2 | 1 bad bit, `max_length` 2 | 100,000 | none | none |
+| 0x04c11db7 from 0 | high | 2 | 1 bad bit | 100,000 | none | none |
+| 0x04c11db7 from 0 | frames | 2 | 1 bad bit | 100,000 | none | none |
+| 0x04c11db7 from 0 | frames | 0 | 1 bad bit | 100,000 | 1 in 340 | none |
+| 0x04c11db7 from 0, XOR 0xffffffff | low | 2 | 1 bad bit | 100,000 | none | none |
+| 0x04c11db7 from 0x80000000 | low | 2 | 1 bad bit | 100,000 | 1 in 370 | none |
+| 0x04c11db7 from 0xffffffff | low | 2 | 1 bad bit | 100,000 | none | none |
+| 0x1021 from 0 | low | 2 | 1 bad bit | 100,000 | 1 in 160 | none |
+| 0x1021 from 0xffff | low | 2 | 1 bad bit | 100,000 | none | none |
+| 0x1021 from 0xffff, XOR 0xffff | high | 0 | 1 bad bit | 100,000 | 1 in 170 | none |
+| 0x07 from 0xff | low | 2 | 1 bad bit | 100,000 | 1 in 1,100 | none |
+| 0x1021 from 0xffff | low | 300 | 1 bad bit | 50,000 | none | 1 in 8,300 |
+| 0x1021 from 0xffff | noise | 2 | 1 bad bit, `-e 8` | 10,000 | 1 in 10,000 | 1 in 17 |
+| 0x1021 from 0xffff | low | 2 | 1 bad bit, sync 0x00000001 | 2,000 | none | 1 in 120 |
+| 0x1021 from 0xffff | low | 2 | 1 bad bit, sync 0x00000001, `-e 2` | 2,000 | 1 in 120 | 1 in 14 |
+| 0x04c11db7 from 0xffffffff | low | 2 | 1 bad bit, sync 0x00000001, `-e 2` | 2,000 | 1 in 290 | 1 in 110 |
+| 0x1021 from 0xffff | low | 2 | 1 bad bit, sync 0xaaaaaaaa, `-e 2` | 10,000 | none | 1 in 51 |
+
+**A bus is at risk of wrong frames if `check_initial` and `check_final_xor` are both 0, as they are
+by default.** Such a CRC ignores zeros before and after a frame, however wide it is. So a frame that
+drops a leading 0 of its address still verifies, with every field a bit to the left, if zeros come
+after it. Address 0x12 with payload 4869 is then listed as address 0x24 with payload 90d21bba, and
+nothing marks the row. A line that idles low supplies the zeros. An empty payload needs just one,
+which noise or the next sync word can supply.
+
+- If you can change the bus, start its CRC from all ones. Not every other value will do: 0x80000000
+  is at risk too. Changing only the bus file doesn't help, since no frame would verify.
+- Otherwise have the line idle high, keep `--errors` at 0, and set `max_length` to the longest
+  payload that's really sent. That only protects payloads of more than half of it.
+- Distrust a frame whose address and length are about twice those of one that you expected.
+
+The same befalls empty payloads, with ones in place of zeros, if `check_initial` and
+`check_final_xor` are both all ones and the address and the length together are just as wide as the
+check field.
+
+**One bad bit can also give a wrong repair,** in these cases:
+
+- The sync word resembles the idle line, as 0x00000001 does zeros, or itself a few bits on, as
+  0xaaaaaaaa does. Then offsets near the frame's are tried too, and more as `--errors` grows. With
+  0x00000001, that gives wrong frames as well.
+- `--errors` is so high that noise matches the sync word. The wrong repairs grow with the noise.
+- The payload is over 256 bytes. The true frame can't fit, so a shorter one that does by chance is
+  shown.
+
+### With two bad bits, or a doubled one
+
+No repair undoes these, so any that's shown is likely to be wrong. A probe whose clock runs fast
+can double a bit.
+
+| Check field | Line | Bytes | Damage | Sent | Wrong frames | Wrong repairs |
+|-|-|-|-|-|-|-|
+| 0x07 from 0xff | low | 2 | 2 bad bits | 100,000 | 1 in 1,300 | 1 in 15 |
+| 0x07 from 0xff | low | 32 | 2 bad bits | 10,000 | 1 in 310 | 1 in 5 |
+| 0x1021 from 0xffff | low | 2 | 2 bad bits | 100,000 | 1 in 7,700 | 1 in 790 |
+| 0x1021 from 0xffff | low | 32 | 2 bad bits | 100,000 | none | 1 in 150 |
+| 0x1021 from 0xffff | low | 256 | 2 bad bits | 10,000 | none | 1 in 21 |
+| 0x8005 from 0xffff | low | 2 | 2 bad bits | 100,000 | 1 in 7,700 | 1 in 200 |
+| 0x04c11db7 from 0 | low | 2 | 2 bad bits | 100,000 | 1 in 2,000 | 1 in 100 |
+| 0x04c11db7 from 0xffffffff | low | 2 | 2 bad bits | 300,000 | 1 in 16,000 | 1 in 2,800 |
+| 0x04c11db7 from 0xffffffff | low | 2 | 2 bad bits, `max_length` 2 | 100,000 | none | none |
+| 0x04c11db7 from 0xffffffff | frames | 2 | 2 bad bits | 100,000 | none | none |
+| 0x04c11db7 from 0xffffffff | frames | 0 | 2 bad bits | 100,000 | 1 in 10,000 | 1 in 10,000 |
+| 0x04c11db7 from 0xffffffff, XOR 0xffffffff | low | 2 | 2 bad bits | 100,000 | none | none |
+| 0x1021 from 0xffff | low | 2 | doubled bit | 100,000 | none | 1 in 65 |
+| 0x1021 from 0xffff, XOR 0xffff | low | 0 | doubled bit | 100,000 | 1 in 140 | 1 in 89 |
+| 0x04c11db7 from 0xffffffff | low | 2 | doubled bit | 100,000 | none | 1 in 98 |
+| 0x04c11db7 from 0xffffffff | frames | 0 | doubled bit | 100,000 | none | 1 in 150 |
+| 0x04c11db7 from 0xffffffff, XOR 0xffffffff | low | 2 | doubled bit | 100,000 | none | none |
+
+A frame with n bits after its sync word can be mended in about 2n ways, so by chance alone about
+2n / 2^w wrong frames fit a check field of w bits. A narrow check field and a long frame make that
+worse. Where several fit, the row is `ambiguous`, as it can be for a frame with one bad bit. These
+make wrong rows likelier, often by far:
+
+- a `check_final_xor` of 0 on a line that idles low, and more so if `check_initial` is 0 too
+- an empty payload, whatever comes after it
+- a doubled bit, if `check_final_xor` is 0
+- some polynomials, such as 0x8005, on short frames
+- a `max_length` above the bus's longest payload, which lets wrong lengths fit
+
+So set `max_length`, keep `--errors` low, and take a repair as a lead to confirm.
 
 ## The bus file
 
@@ -118,10 +209,11 @@ decimal, `0x` hex or `0b` binary.
 100 MB of noise takes about half a second, and 64 MiB of traffic with a million frames about a
 second and a half. A false sync costs about the same whatever length it claims.
 
-With `--repair`, 100 MB of noise takes about a second and a half. 100 MB of traffic with one bit in a
-thousand damaged takes 3 seconds if its frames are short, and 7 if they're near 256 bytes. Each false
-sync in a gap costs some 10 to 20 microseconds, so 100 MB of noise at `--errors 8` takes 25 seconds.
-An idle line that's one bit from the sync word, as zeros are from 0x00000001, takes 0.6 s for each MB.
+With `--repair`, 100 MB of noise takes about a second and a half. 100 MB of traffic with one bit in
+a thousand damaged takes 3 seconds if its frames are short, and 7 if they're near 256 bytes. Each
+false sync in a gap costs some 10 to 20 microseconds, so 100 MB of noise at `--errors 8` takes 25
+seconds. An idle line that's one bit from the sync word, as zeros are from 0x00000001, takes 0.6 s
+for each MB.
 
 The capture and its matches are held in memory, at about 50 bytes a match. That adds up if you allow
 many errors: 1 MB of noise has 28,000 matches at `--errors 8`, and 8 million at `--errors 32`.
@@ -153,7 +245,8 @@ These hold for every capture, bus and number of errors.
 - Wherever a frame fits, there's a repair that shows it or an ambiguous row, unless it starts inside
   an earlier repair. That an ambiguous row hides no frame that starts after it is only tested.
 - An offset gets a repair only if just one frame fits there, and is ambiguous only if several do.
-- If several damages explain a repair, it names a flip rather than a drop, and then the lowest offset.
+- If several damages explain a repair, it names a flip rather than a drop, and then the lowest
+  offset.
 
 **The listing**
 
@@ -219,6 +312,6 @@ of traffic on buses whose `max_length` is at most 4, and for single frames of up
 Folded listings are compared with the slow model's, for up to 60 pieces on buses whose `max_length`
 is at most 20, and with `--repair` for the same traffic as repairs are.
 
-No proof says that a frame or a repair was really sent: noise passes a check field of n bits about once in 2^n
-tries. A damaged length that passes displaces the frames that it reaches over, so set `max_length`
-if the check field is narrow.
+No proof says that a frame or a repair was really sent. The odds of a wrong one are only measured,
+and a script checks that the two tables above are what it counts. A damaged length that passes
+displaces the frames that it reaches over, so set `max_length` if the check field is narrow.
