@@ -1,0 +1,45 @@
+#!/bin/sh
+# Runs the built program, $PROGRAM, on lines that idle on their sync word, where every repeat is a
+# false sync. Adding --repair mustn't take much longer than the scan does without it.
+set -eu
+
+# Takes the sync word, and then the check field's bits, polynomial and first value.
+write_bus() {
+  printf '%s\n' "sync = $1" 'address_bits = 8' 'length_bits = 8' \
+    "check_bits = $2" "check_polynomial = $3" "check_initial = $4" > bus
+}
+
+# Prints a number of bytes, which repeat a word.
+idle() {
+  for shift in 24 16 8 0; do printf "\\$(printf %o $(($1 >> shift & 255)))"; done > words
+  while [ "$(wc -c < words)" -lt "$2" ]; do
+    cat words words > doubled
+    mv doubled words
+  done
+
+  head -c "$2" words
+}
+
+# The limit grows with the plain scan's time, to allow for a slow or busy machine.
+expect_quick_repairs() {
+  started=$(date +%s)
+  "$PROGRAM" bus capture --fold "$@" > plain
+  limit=$((10 + 4 * ($(date +%s) - started)))
+  timeout "$limit" "$PROGRAM" bus capture --fold --repair "$@" > out || {
+    echo "--repair ended with $? under a limit of $limit s, with" $(cat bus) "$@"
+    exit 1
+  }
+
+  grep -v -e '  repair  ' -e '  ambiguous  ' -e '^repairs: ' out | cmp - plain
+}
+
+for line in '0x55555555 1000000' '0xffffffff 250000' '0x1acffc1d 10000000'; do
+  set -- $line
+  write_bus "$1" 16 0x1021 0xffff
+  idle "$1" "$2" > capture
+  expect_quick_repairs
+  tail -n 1 out | grep -q '^repairs: 0 flipped, 0 dropped, 0 ambiguous;' || {
+    echo "with the sync word $1, the listing ends with: $(tail -n 1 out)"
+    exit 1
+  }
+done
