@@ -43,3 +43,29 @@ for line in '0x55555555 1000000' '0xffffffff 250000' '0x1acffc1d 10000000'; do
     exit 1
   }
 done
+
+# Prints the sync word and the rest of a frame, which is intact on the 16-bit bus if `$2` is H.
+frame() {
+  idle "$1" 4
+  printf '\022\002%si\145\205' "$2"
+}
+
+# The seed is fixed. Each word repeats a shorter pattern, and each capture has about 500,000 false
+# syncs. With 8 bits of check field, many of these idle lines are ambiguous or are repaired.
+seed=1
+for pattern_bits in 1 2 4 8 16 32; do
+  for check in '16 0x1021 0xffff' '8 0x07 0xff'; do
+    for errors in 0 2; do
+      seed=$(((seed * 1664525 + 1013904223) & 0xffffffff))
+      word=$(((seed >> (32 - pattern_bits)) * (0xffffffff / ((1 << pattern_bits) - 1))))
+      write_bus "$word" $check
+      idle "$word" $((12500 * pattern_bits)) > stretch
+      for letter in H I H J; do
+        cat stretch
+        frame "$word" "$letter"
+      done | cat - stretch > capture
+
+      expect_quick_repairs --errors "$errors"
+    done
+  done
+done
