@@ -291,7 +291,7 @@ test "the demo's repairs" with scenarios {
   })
 }
 
-fn expect_listing(bus_file: Str, input: Str, options: Str, expected: Str) {
+fn expect_listing(bus_file: [u8], input: Str, options: Str, expected: Str) {
   with_tool(() => {
     write_file("bus", bus_file)
     write_file("capture", input)
@@ -699,6 +699,81 @@ test "displaced frames keep their rows, and the other false syncs fold around th
     """
 
   expect_listing(byte_bus_file, input, "--fold --errors 1", expected)
+}
+
+test "a line that only idles on its sync word has no repairs" with scenarios {
+  bus_file = byte_bus_file.replace("0x1acffc1d", "0x55555555")
+  expected = """
+    offset    bits  what
+         0     960  gap
+         0       -  folded      465 false syncs, the last at bit 928, fewest sync errors 0
+    0 frames, 1 gap, 465 false syncs; unexplained bits: 960 of 960
+    repairs: 0 flipped, 0 dropped, 0 ambiguous; bits still unexplained: 960
+
+    """
+
+  expect_listing(bus_file, "01".repeat(480), "--fold --repair", expected)
+}
+
+test "damaged frames are repaired on a line that idles on its sync word" with scenarios {
+  bus_file =
+    byte_bus_file.replace("0x1acffc1d", "0xffffffff").replace("length_bits = 8", "length_bits = 4")
+
+  input = """
+    111111111111111111111111111111111111111111111111111111111111111111111111111111111111111111111111
+    111111111111111111111111111111111111111111111111111111111111111111111111111111111111111111111111
+    111111111111111111111111111111111111111111111111111111111111111111111111111111111111111111111111
+    111111111111111111111111111111111111111111111111111111111111111111111111111111111111111111111111
+    111111111111111111111111111111111111111111111111000100100010010010100110100111101111101101001111
+    111111111111111111111111111111111111111111111111111111111111111111111111111111111111111111111111
+    111111111111111111111111111111111111111111111111111111111111111111111111111111111111111111111111
+    111111111111111111111111111111111111111111111111111111111111111111111111111111111111111111111111
+    111111111111111111111111111111111111111111111111111111111111111111111111111111111111111111111111
+    111111111111111111111111111111111111111111110001001100100110111101110110001001111100100111111111
+    111111111111111111111111111111111111111111111111111111111111111111111111111111111111111111111111
+    111111111111111111111111111111111111111111111111111111111111111111111111111111111111111111111111
+    111111111111111111111111111111111111111111111111111111111111111111111111111111111111111111111111
+    111111111111111111111111111111111111111111111111111111111111111111111111111111111111111111111111
+    1111111
+    """
+
+  expected = """
+    offset    bits  what
+         0    1351  gap
+         0       -  folded      1,171 false syncs, the last at bit 1319, fewest sync errors 0
+       400      76  repair      sync errors 0, bit 450 flipped: address 0x12, length 2, payload 4869
+       876      75  repair      sync errors 0, a 0 dropped before bit 931: address 0x13, length 2, payload 6f6b
+    0 frames, 1 gap, 1,171 false syncs; unexplained bits: 1,351 of 1,351
+    repairs: 1 flipped, 1 dropped, 0 ambiguous; bits still unexplained: 1,200
+
+    """
+
+  expect_listing(bus_file, input, "--fold --repair", expected)
+}
+
+test "a damaged frame that's sent again and again is repaired each time that it's whole"
+    with scenarios {
+  input = """
+    000110101100111111111100000111010010100000010010011100110111101110111110100010001101011001111111
+    111000001110100101000000100100111001101111011101111101000100011010110011111111110000011101001010
+    000001001001110011011110111011111010001000110101100111111111100000111010010100000010010011100110
+    1111011101111101000100011010110011111111110000011101001010000001001001110011011110111011111010
+    """
+
+  expected = """
+    offset    bits  what
+         0     382  gap
+         0       -  folded      5 false syncs, the last at bit 308, fewest sync errors 0
+         0      77  repair      sync errors 0, bit 47 flipped: address 0x14, length 2, payload 6e6f
+        77      77  repair      sync errors 0, bit 124 flipped: address 0x14, length 2, payload 6e6f
+       154      77  repair      sync errors 0, bit 201 flipped: address 0x14, length 2, payload 6e6f
+       231      77  repair      sync errors 0, bit 278 flipped: address 0x14, length 2, payload 6e6f
+    0 frames, 1 gap, 5 false syncs; unexplained bits: 382 of 382
+    repairs: 4 flipped, 0 dropped, 0 ambiguous; bits still unexplained: 74
+
+    """
+
+  expect_listing(demo_bus_file, input, "--fold --repair", expected)
 }
 
 // How many false syncs a line of the listing stands for.

@@ -9,7 +9,10 @@ import ./model { model }
 import ./repair { Finding }
 import ./sender { digits, dropped, flipped, frame_digits, number, packed }
 import ./timeline { resync }
-import ./traffic { FewPieces, any_bus, any_max_errors, any_short_bus, any_short_traffic }
+import ./traffic {
+  FewPieces, Interruptions, any_bus, any_idle_traffic, any_idling_bus, any_max_errors,
+  any_short_bus, any_short_traffic,
+}
 
 fn differences(a: Str, b: Str) -> Int {
   var count = 0
@@ -102,6 +105,12 @@ fn compare_with_model(text: Str, on: Bus, max_errors: Int) {
 test "damaged traffic gives the model's repairs" (pieces: FewPieces) {
   on = any_short_bus()
   compare_with_model(any_short_traffic(pieces, on), on, any_max_errors())
+}
+
+test "a line that idles on its sync word gives the model's repairs" (pieces: Interruptions) {
+  set_time_limit(120s)
+  on = any_idling_bus()
+  compare_with_model(any_idle_traffic(pieces, on), on, any_max_errors())
 }
 
 test "a long frame gives the model's repairs" (is_drop: Bool) {

@@ -7,6 +7,7 @@ import ./capture { Capture }
 import ./check
 import ./damage { Damage, fields_agree }
 import ./fit { Repair, Site }
+import ./idle
 import ./suspects
 import ./sync { Errors }
 import ./timeline { Span, tile }
@@ -110,7 +111,7 @@ pub fn find(spans: [Span], capture: Capture, bus: Bus, max_errors: Errors) -> Li
     invariant every finding in findings { index > 0 and finding.end() <= spans[index - 1].end() }
 
     :gap(gap_start, gap_end) = span else continue
-    var start = gap_start
+    var start = gap_start, repeats_end = gap_start
     loop {
       invariant gap_start <= start <= gap_end and are_apart(findings)
       invariant every finding in findings { finding.end() <= start }
@@ -119,6 +120,14 @@ pub fn find(spans: [Span], capture: Capture, bus: Bus, max_errors: Errors) -> Li
       }
 
       invariant miss_nothing(findings, span, start, capture, bus, max_errors)
+      invariant every finding in findings {
+        if finding.start() >= gap_start { finding.is_right_in(span, capture, bus, max_errors) }
+      }
+
+      invariant repeats_end <= gap_end
+      invariant if start < repeats_end {
+        start >= gap_start + idle.period and idle.repeats(capture, start, repeats_end)
+      }
 
       spec from = start
       start = suspects.next_start(capture, bus.sync_word, max_errors, start, gap_end)
@@ -132,8 +141,18 @@ pub fn find(spans: [Span], capture: Capture, bus: Bus, max_errors: Errors) -> Li
 
       if start == gap_end { break }
 
+      if start >= gap_start + idle.period {
+        repeats_end = idle.end_of_repeats(capture, max(start, repeats_end), gap_end)
+      }
+
       site = Site { capture, bus, max_errors, start, gap_end }
-      if choose(site, suspects.at(site, effects)) is some(finding) {
+      found = if start + idle.reach(bus) <= repeats_end {
+        search_again(site, findings, effects)
+      } else {
+        search(site, effects)
+      }
+
+      if found is some(finding) {
         start = finding.end()
         findings.push(finding)
       } else {
@@ -145,17 +164,48 @@ pub fn find(spans: [Span], capture: Capture, bus: Bus, max_errors: Errors) -> Li
   findings
 }
 
-fn choose(site: Site, damages: [Damage]) -> Finding? {
-  proved require every damage: Damage {
-    if site.fits(damage) and not site.continues_a_run(damage) { damages.has(damage) }
-  }
-
-  claim if result is some(finding) {
+spec fn is_outcome_at(found: Finding?, site: Site) -> Bool {
+  if found is some(finding) {
     finding.is_right_for(site)
   } else {
     every damage: Damage { not site.fits(damage) }
   }
+}
 
+// The findings say what fits at a site that the search has passed.
+spec fn settle(findings: [Finding], site: Site) -> Bool {
+  (every damage: Damage {
+    if site.fits(damage) {
+      any finding in findings { finding.start() <= site.start < finding.end() }
+    }
+  })
+    and every finding in findings {
+      if finding is :ambiguous(start) and start == site.start { finding.is_right_for(site) }
+    }
+}
+
+// The site has the same bits as the one a period before it, and so the same outcome.
+fn search_again(site: Site, findings: [Finding], effects: [u32]) -> Finding? {
+  proved require suspects.are_effects_on(effects, site.bus) and are_apart(findings)
+  proved require site.start + idle.reach(site.bus) <= site.gap_end
+  proved require idle.repeats(site.capture, site.start, site.start + idle.reach(site.bus))
+  proved require settle(findings, Site { ..site, start: site.start - idle.period })
+  claim is_outcome_at(result, site)
+
+  earlier = site.start - idle.period
+  proof an_outcome_is_echoed(Site { ..site, start: earlier }, site)
+  last = findings.last_where(finding => finding.start() <= earlier) else return none
+  if last.end() <= earlier { return none }
+
+  // The offsets inside a repair weren't searched. Few are searched between repairs, either.
+  if last is :ambiguous(_) { :ambiguous(site.start) } else { search(site, effects) }
+}
+
+fn search(site: Site, effects: [u32]) -> Finding? {
+  proved require suspects.are_effects_on(effects, site.bus)
+  claim is_outcome_at(result, site)
+
+  damages = suspects.at(site, effects)
   var best: Repair? = none
   for index, damage in damages {
     invariant if best is some(one) { site.fits(one.damage) and one.is_read_from(site) }

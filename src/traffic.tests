@@ -2,7 +2,7 @@
 import sim
 import ./bus { Bus }
 import ./check { Checker, Crc }
-import ./sender { digits, dropped, flipped, frame_digits, packed }
+import ./sender { digits, dropped, flipped, frame_digits, number, packed }
 
 fn any_bits(width: Int) -> u32 { u32(Sim.below(1 << width)) }
 
@@ -73,6 +73,29 @@ fn any_piece(piece: Piece, size: Int, on: Bus) -> Text {
 
 pub fn any_traffic(pieces: [Piece], on: Bus) -> Text {
   pieces.map(piece => any_piece(piece, any_size(), on)).join("")
+}
+
+// Its frames are short, so that a little idling is longer than any of them. Its sync word may
+// repeat a shorter pattern.
+pub fn any_idling_bus() -> Bus {
+  on = any_bus()
+  pattern = digits(any_bits(32), 32)[..1 << Sim.below(6)]
+  Bus {
+    ..on,
+    sync_word: number(pattern.repeat(32 / pattern.size)),
+    address_bits: 1 + Sim.below(8),
+    length_bits: 1 + Sim.below(2),
+    max_length: u32(Sim.below(2)),
+  }
+}
+
+pub type Interruptions = List<Piece> where it.size <= 2
+
+// It may stop anywhere in a word, so the idling after a piece needn't be in step with that before.
+fn any_idling(on: Bus) -> Text { digits(on.sync_word, 32).repeat(8)[..Sim.below(257)] }
+
+pub fn any_idle_traffic(pieces: [Piece], on: Bus) -> Text {
+  any_idling(on) + pieces.map(piece => any_short_traffic([piece], on) + any_idling(on)).join("")
 }
 
 pub fn any_max_errors() -> Int { sim.one_of([0, 1, 3, 10, 32]) }

@@ -123,6 +123,50 @@ pub proof fn crcs_agree(
   runs_agree(crc.at_top(crc.initial), capture, a, b, start, end, crc.at_top(crc.polynomial))
 }
 
+proof fn runs_agree_apart(
+  register: u32,
+  capture: Capture,
+  a: Damage,
+  b: Damage,
+  start: Position,
+  end: Position,
+  distance: Int,
+  polynomial: u32,
+) {
+  require start <= end, end + distance <= 1 << 60, agree_apart(capture, a, b, start, end, distance)
+  claim after_mended(register, capture, a, start, end, polynomial)
+    == after_mended(register, capture, b, start + distance, end + distance, polynomial)
+
+  if start < end {
+    runs_agree_apart(register, capture, a, b, start, end - 1, distance, polynomial)
+  }
+}
+
+pub proof fn crcs_agree_apart(
+  crc: Crc,
+  capture: Capture,
+  a: Damage,
+  b: Damage,
+  start: Position,
+  end: Position,
+  distance: Int,
+) {
+  require start <= end, end + distance <= 1 << 60, agree_apart(capture, a, b, start, end, distance)
+  claim crc.of_mended(capture, a, start, end)
+    == crc.of_mended(capture, b, start + distance, end + distance)
+
+  runs_agree_apart(
+    crc.at_top(crc.initial),
+    capture,
+    a,
+    b,
+    start,
+    end,
+    distance,
+    crc.at_top(crc.polynomial),
+  )
+}
+
 pub proof fn mismatches_agree(
   crc: Crc,
   capture: Capture,

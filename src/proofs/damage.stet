@@ -70,3 +70,35 @@ proof fn one_field_bit(a: u32, b: u32, width: Width, odd: Int) {
 
   same_field_bits(a ^ b, u32(1) << (width - 1 - odd), width)
 }
+
+// Undoing `b` gives, `distance` bits on, the bits that undoing `a` gives from `start` up to `end`.
+pub spec fn agree_apart(
+  capture: Capture,
+  a: Damage,
+  b: Damage,
+  start: Int,
+  end: Int,
+  distance: Int,
+) -> Bool {
+  start >= 0 and start + distance >= 0 and every at in start..end {
+    a.mended_bit(capture, at) == b.mended_bit(capture, at + distance)
+  }
+}
+
+pub proof fn fields_agree_apart(
+  capture: Capture,
+  a: Damage,
+  b: Damage,
+  at: Position,
+  width: Width,
+  distance: Int,
+) {
+  require at + distance <= 1 << 60, agree_apart(capture, a, b, at, at + width, distance)
+  claim a.mended_field(capture, at, width) == b.mended_field(capture, at + distance, width)
+
+  same_field_bits(
+    a.mended_field(capture, at, width),
+    b.mended_field(capture, at + distance, width),
+    width,
+  )
+}

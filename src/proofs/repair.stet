@@ -52,3 +52,29 @@ proof fn a_run_goes_with_its_start(best: Repair?, site: Site, damages: [Damage],
     a_run_goes_with_its_start(best, site, damages, earlier)
   }
 }
+
+proof fn an_outcome_is_echoed(site: Site, echo: Site) {
+  require idle.is_echoed(site, echo), idle.is_echoed(echo, site)
+  claim if is_outcome_at(none, site) { is_outcome_at(none, echo) } by {
+    prove every damage: Damage { not echo.fits(damage) } by {
+      if echo.fits(damage) { idle.a_fit_is_echoed(echo, site, damage) }
+    }
+  }
+
+  claim if is_outcome_at(Finding.ambiguous(site.start), site) {
+    is_outcome_at(Finding.ambiguous(echo.start), echo)
+  } by {
+    prove every a: Damage {
+      every b: Damage {
+        if site.fits(a) and site.fits(b) and not site.give_one_frame(a, b) {
+          Finding.ambiguous(echo.start).is_right_for(echo)
+        }
+      }
+    } by {
+      if site.fits(a) and site.fits(b) {
+        idle.a_fit_is_echoed(site, echo, a)
+        idle.a_fit_is_echoed(site, echo, b)
+      }
+    }
+  }
+}

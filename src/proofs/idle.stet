@@ -1,0 +1,58 @@
+// Why the same frames fit at two offsets that have the same bits.
+part of idle
+
+// The sites have the same bits as far as a frame can reach, and the second's gap has room for them.
+pub spec fn is_echoed(site: Site, echo: Site) -> Bool {
+  echo.capture == site.capture
+    and echo.bus == site.bus
+    and echo.max_errors == site.max_errors
+    and echo.start + reach(site.bus) <= echo.gap_end
+    and every at in site.start..site.start + reach(site.bus) {
+      site.capture.bit(at) == site.capture.bit(at + echo.start - site.start)
+    }
+}
+
+pub spec fn moved(damage: Damage, site: Site, echo: Site) -> Damage {
+  require site.fits(damage)
+
+  Damage { ..damage, at: damage.at + echo.start - site.start }
+}
+
+pub proof fn a_fit_is_echoed(site: Site, echo: Site, damage: Damage) {
+  require is_echoed(site, echo), site.fits(damage)
+
+  spec other = moved(damage, site, echo)
+  claim echo.fits(other)
+  claim echo.address_after(other) == site.address_after(damage)
+  claim echo.length_after(other) == site.length_after(damage)
+  claim every index in 0..site.length_after(damage) {
+    other.mended_field(site.capture, echo.byte_start(index), 8)
+      == damage.mended_field(site.capture, site.byte_start(index), 8)
+  } by {
+    fields_agree_apart(
+      site.capture,
+      damage,
+      other,
+      site.byte_start(index),
+      8,
+      echo.start - site.start,
+    )
+  }
+
+  (capture, bus, distance) = (site.capture, site.bus, echo.start - site.start)
+  check_start = site.byte_start(site.length_after(damage))
+  prove agree_apart(capture, damage, other, site.start, site.start + reach(bus), distance)
+  fields_agree_apart(capture, damage, other, site.start, 32, distance)
+  fields_agree_apart(capture, damage, other, site.header_start(), bus.address_bits, distance)
+  fields_agree_apart(capture, damage, other, site.length_start(), bus.length_bits, distance)
+  fields_agree_apart(capture, damage, other, check_start, bus.checker.crc.width, distance)
+  check.crcs_agree_apart(
+    bus.checker.crc,
+    capture,
+    damage,
+    other,
+    site.header_start(),
+    check_start,
+    distance,
+  )
+}
