@@ -38,9 +38,12 @@ pub spec fn Site.fits(self, damage: Damage) -> Bool {
       == crc.of_mended(@capture, damage, @start + 32, check_start)
 }
 
-// The drop gives the same bits as one just before it, which isn't in the sync word either.
+// The drop gives the same bits as one just before it, and both are in the sync word or neither is.
 pub spec fn Site.continues_a_run(self, damage: Damage) -> Bool {
-  damage.at > @start + 32 and damage.kind is :dropped(bit) and bit == @capture.bit(damage.at - 1)
+  damage.at > @start
+    and damage.at != @start + 32
+    and damage.kind is :dropped(bit)
+    and bit == @capture.bit(damage.at - 1)
 }
 
 // Undoing the damage gives the repair's address, length and payload.

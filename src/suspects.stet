@@ -62,7 +62,7 @@ pub fn effects_on(bus: Bus) -> List<u32> {
 }
 
 // Returns every damage that might fit, in no special order. Drops from one run of equal bits give
-// the same frame, so only the first after the sync word is listed.
+// the same frame, so only the first in the sync word and the first after it are listed.
 pub fn at(site: Site, effects: [u32]) -> List<Damage> {
   proved require are_effects_on(effects, site.bus)
   claim every damage: Damage {
@@ -99,7 +99,7 @@ pub fn at(site: Site, effects: [u32]) -> List<Damage> {
 // Returns the damages that would leave the sync word exact.
 fn in_sync_word(site: Site) -> List<Damage> {
   claim every damage: Damage {
-    if site.fits(damage) and damage.at < site.header_start() { result.has(damage) }
+    if is_fitting_in_sync_word(site, damage) { result.has(damage) }
   }
 
   var found = List<Damage>()
@@ -115,16 +115,17 @@ fn in_sync_word(site: Site) -> List<Damage> {
   for offset in 0..sync_bits {
     for index, kind in kinds {
       invariant every damage: Damage {
-        if site.fits(damage)
+        if is_fitting_in_sync_word(site, damage)
             and (damage.at < site.start + offset
               or damage.at == site.start + offset and kinds[..index].has(damage.kind)) {
           found.has(damage)
         }
       }
 
-      if mend(word, offset, kind) == site.bus.sync_word {
-        found.push(Damage { at: site.start + offset, kind })
-      }
+      if mend(word, offset, kind) != site.bus.sync_word { continue }
+
+      suspect = Damage { at: site.start + offset, kind }
+      if offset == 0 or suspect != drop_within_run(site.capture, suspect.at) { found.push(suspect) }
     }
   }
 

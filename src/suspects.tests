@@ -1,5 +1,6 @@
 import sim
-import ./sender { digits, dropped, flipped, number }
+import ./capture { from_text }
+import ./sender { demo_bus, digits, dropped, flipped, number }
 
 // Passing over too few offsets would give the right repairs too, but slowly.
 test "a word is near the sync word just if it matches, or if one damage explains it" (
@@ -19,4 +20,12 @@ test "a word is near the sync word just if it matches, or if one damage explains
       expect is_near(word, sync_word, max_errors) == expected
     }
   }
+}
+
+// Each suspect costs a CRC, at every offset of a line that idles on this word.
+test "a run in the sync word is one suspect" {
+  on = Bus { ..demo_bus(), sync_word: 0xffff_ffff }
+  capture = from_text("1".repeat(600))
+  site = Site { capture, bus: on, max_errors: 0, start: 5, gap_end: 600 }
+  expect in_sync_word(site) == [Damage { at: 5, kind: :dropped(1) }]
 }

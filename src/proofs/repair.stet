@@ -25,6 +25,7 @@ proof fn a_drop_moves_back(site: Site, drop: Damage, earlier: Damage) {
   (capture, bus) = (site.capture, site.bus)
   check_start = site.byte_start(site.length_after(drop))
 
+  fields_agree(capture, drop, earlier, site.start, 32)
   fields_agree(capture, drop, earlier, site.header_start(), bus.address_bits)
   fields_agree(capture, drop, earlier, site.length_start(), bus.length_bits)
   fields_agree(capture, drop, earlier, check_start, bus.checker.crc.width)

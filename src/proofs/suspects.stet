@@ -33,6 +33,10 @@ spec fn effect_at(site: Site, at: Position, check_start: Position) -> u32 {
   site.bus.checker.crc.flip_effect(check_start + site.bus.checker.crc.width - 1 - at)
 }
 
+spec fn is_fitting_in_sync_word(site: Site, damage: Damage) -> Bool {
+  site.fits(damage) and damage.at < site.header_start() and not site.continues_a_run(damage)
+}
+
 // The flip fits, and it's in neither the sync word nor the length.
 spec fn is_fitting_flip(site: Site, at: Position) -> Bool {
   site.fits(flip_at(at))
@@ -118,7 +122,7 @@ proof fn a_drop_moves_on(site: Site, at: Position, check_start: Position) {
 
 proof fn that_is_all(site: Site, suspects: [Damage]) {
   require every damage: Damage {
-    if site.fits(damage) and damage.at < site.header_start() { suspects.has(damage) }
+    if is_fitting_in_sync_word(site, damage) { suspects.has(damage) }
   }
 
   require suspects.has(drop_within_run(site.capture, site.header_start()))
