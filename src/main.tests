@@ -436,6 +436,33 @@ test "a narrow check field can leave two frames that fit" with scenarios {
   expect_listing(bus_file, input, "--repair", expected)
 }
 
+test "an ambiguous row hides no repair that starts just after it" with scenarios {
+  bus_file = """
+    sync = 0x55555555
+    address_bits = 4
+    length_bits = 2
+    check_bits = 8
+    check_polynomial = 0x7
+    check_initial = 0xff
+    """
+
+  input = "0101010101010101010101010101010101001010111010100001100101001100"
+
+  expected = """
+    offset    bits  what
+         0      64  gap
+         0       -  false sync  sync errors 0, check field is 0x53 but should be 0x69
+         0       -  ambiguous   more than one frame fits
+         2       -  false sync  sync errors 0, check field is 0x4c but should be 0x42
+         2      62  repair      sync errors 0, bit 54 flipped: address 0x2, length 2, payload ea1b
+    0 frames, 1 gap, 2 false syncs; unexplained bits: 64 of 64
+    repairs: 1 flipped, 0 dropped, 1 ambiguous; bits still unexplained: 2
+
+    """
+
+  expect_listing(bus_file, input, "--repair", expected)
+}
+
 test "a payload of 256 bytes is repaired and shown whole, but not one of 257" with scenarios {
   bus_file = byte_bus_file
     .replace("length_bits = 8", "length_bits = 12")
