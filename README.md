@@ -242,8 +242,8 @@ These hold for every capture, bus and number of errors.
 - Every repair is true to the capture: undoing the one damage that it names gives a frame that
   verifies, with the sync errors, the address, the length and the payload that the row gives.
 - Each repair lies inside one gap, and repairs never overlap.
-- Wherever a frame fits, there's a repair that shows it or an ambiguous row, unless it starts inside
-  an earlier repair. That an ambiguous row hides no frame that starts after it is only tested.
+- Wherever a frame fits, there's a repair that shows it or an ambiguous row at its offset, unless it
+  starts inside an earlier repair. So an ambiguous row hides no frame that starts after it.
 - An offset gets a repair only if just one frame fits there, and is ambiguous only if several do.
 - If several damages explain a repair, it names a flip rather than a drop, and then the lowest
   offset.

@@ -72,8 +72,25 @@ pub spec fn Finding.is_right_in(
     and @is_right_for(Site { capture, bus, max_errors, start: @start(), gap_end })
 }
 
-// Wherever a frame fits in the span before `end`, a finding starts there or a repair takes that
-// bit.
+// The finding accounts for the frame that the damage gives at the site. This doesn't use `end`, so
+// that a search that went on from too far wouldn't excuse itself.
+pub spec fn Finding.answers_for(self, site: Site, damage: Damage) -> Bool {
+  match self {
+    :repaired(repair) => repair.start == site.start and repair.shows(site, damage)
+      or repair.start < site.start < repair.end
+    :ambiguous(start) => start == site.start
+  }
+}
+
+pub spec fn show_every_fit(findings: [Finding], site: Site) -> Bool {
+  every damage: Damage {
+    if site.fits(damage) {
+      any finding in findings { finding.answers_for(site, damage) }
+    }
+  }
+}
+
+// No frame that fits in the span before `end` is passed over.
 pub spec fn miss_nothing(
   findings: [Finding],
   span: Span,
@@ -84,11 +101,7 @@ pub spec fn miss_nothing(
 ) -> Bool {
   if span is :gap(gap_start, gap_end) {
     every start in gap_start..min(end, gap_end) {
-      every damage: Damage {
-        if (Site { capture, bus, max_errors, start, gap_end }).fits(damage) {
-          any finding in findings { finding.start() <= start < finding.end() }
-        }
-      }
+      show_every_fit(findings, Site { capture, bus, max_errors, start, gap_end })
     }
   }
 }
@@ -103,6 +116,16 @@ pub fn find(spans: [Span], capture: Capture, bus: Bus, max_errors: Errors) -> Li
   // The harm: a frame that fits is never passed over in silence.
   claim every span in spans {
     miss_nothing(result, span, span.end(), capture, bus, max_errors)
+  }
+
+  // The harm: no bit is taken by two repairs. Unlike `are_apart`, this shares nothing with the
+  // search.
+  claim every j in 0..result.size {
+    every i in 0..j {
+      if result[i] is :repaired(first) and result[j] is :repaired(second) {
+        first.end <= second.start
+      }
+    }
   }
 
   effects = suspects.effects_on(bus)
@@ -174,14 +197,9 @@ spec fn is_outcome_at(found: Finding?, site: Site) -> Bool {
 
 // The findings say what fits at a site that the search has passed.
 spec fn settle(findings: [Finding], site: Site) -> Bool {
-  (every damage: Damage {
-    if site.fits(damage) {
-      any finding in findings { finding.start() <= site.start < finding.end() }
-    }
-  })
-    and every finding in findings {
-      if finding is :ambiguous(start) and start == site.start { finding.is_right_for(site) }
-    }
+  show_every_fit(findings, site) and every finding in findings {
+    if finding is :ambiguous(start) and start == site.start { finding.is_right_for(site) }
+  }
 }
 
 // The site has the same bits as the one a period before it, and so the same outcome.
