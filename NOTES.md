@@ -1,10 +1,7 @@
 # Notes
 
 ## Open questions
-- Should `--fold` fold displaced frames too? They're listed as false syncs, so the ticket's words
-  would fold them, but that would hide what they say, against rule 8. For now each keeps its own row,
-  and only the other false syncs are folded. So an idle line that verifies still has a row for each
-  match, as zeros do if `sync`, `check_initial` and `check_final_xor` are all 0.
+None.
 
 ## Rules that must always hold
 1. Every frame that I'm shown begins at a sync match within the errors that I allowed.

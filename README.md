@@ -65,6 +65,9 @@ A false sync that's alone keeps its row. **So does a displaced frame,** since no
 it says, and it counts for none of a folded row's numbers. Its row doesn't split a fold, and nor does
 a `repair` or an `ambiguous` row. The totals still count every false sync.
 
+So **the listing of an idle line that verifies stays long,** with a row for each match. Zeros verify
+if `sync`, `check_initial` and `check_final_xor` are all 0, and 1 MB of them prints about 850 MB.
+
 ## Repairs
 
 A frame *fits* at an offset if the capture has it from there, wholly inside one gap, apart from one
@@ -84,6 +87,16 @@ An offset where just one frame fits gets a `repair` row, and one where several d
 repair isn't a frame, since the capture doesn't verify there, so the other rows and totals stay as
 they are. The last number is the unexplained bits, less those that repairs take. **A repair can be
 wrong:** the odds are below.
+
+Repairs have three limits where frames meet:
+
+- **One frame can be shown twice,** as a displaced frame and, a bit later, as a repair with a dropped
+  bit and the same address and payload. It was sent once. This happens if it lost a bit early in its
+  sync word, or if the frame before lost its last bit and verifies by taking this one's first.
+- **A frame that loses its last bit can cost the next its repair.** The first takes a bit of the
+  second, whether it then verifies or is repaired as a flip. That uses up the second's one bad bit.
+- **A damaged frame whose payload holds an intact frame is never repaired.** The inner one is listed
+  as a frame, and splits the gap that the outer one would need.
 
 ## How often a row is wrong
 
