@@ -222,11 +222,27 @@ decimal, `0x` hex or `0b` binary.
 100 MB of noise takes about half a second, and 64 MiB of traffic with a million frames about a
 second and a half. A false sync costs about the same whatever length it claims.
 
-With `--repair`, 100 MB of noise takes about a second and a half. 100 MB of traffic with one bit in
-a thousand damaged takes 3 seconds if its frames are short, and 7 if they're near 256 bytes. Each
-false sync in a gap costs some 10 to 20 microseconds, so 100 MB of noise at `--errors 8` takes 25
-seconds. An idle line that's one bit from the sync word, as zeros are from 0x00000001, takes 0.6 s
-for each MB.
+With `--repair`, 100 MB of noise takes about 2 seconds. 100 MB of traffic with one bit in a thousand
+damaged takes 3 to 5 seconds if its frames are short, and 7 to 9 if they're near 256 bytes. Each
+false sync in a gap costs some 10 to 20 microseconds, so 100 MB of noise at `--errors 8` takes 30 to
+40 seconds.
+
+The exception is a line that repeats itself every 32 bits, as one does that idles low, high or on any
+sync word. That takes about as long with `--repair` as without. Only the longest frame's worth of it
+before each interruption is searched, so each frame or glitch adds up to 0.05 s.
+
+| The sync word | The line repeats | Capture | `--fold --repair` |
+|-|-|-|-|
+| 0x55555555 | the sync word | 500 KB | 0.7 s |
+| 0xffffffff | the sync word | 50 KB | 0.3 s |
+| 0x1acffc1d | the sync word | 1 MB | 0.2 s |
+| 0x00000001 | zeros | 1 MB | 0.3 s |
+
+**The slowest input that's left takes about 3 minutes for each MB** with `--repair`. It matches at
+almost every bit, and never repeats itself for as long as a frame: the sync word 0xffffffff, on a
+line that idles high with a glitch every 250 bytes, and a 32-bit check field. Noise at `--errors 32`
+takes half as long. A line whose pattern doesn't divide 32 bits is slow too: 001 over and over, with
+the sync word 0x24924924, takes 20 to 30 seconds for each MB.
 
 The capture and its matches are held in memory, at about 50 bytes a match. That adds up if you allow
 many errors: 1 MB of noise has 28,000 matches at `--errors 8`, and 8 million at `--errors 32`.
@@ -304,9 +320,9 @@ unreadable.
 - That the bit-at-a-time CRC is the standard one. It's compared with published check values, and
   with long division for generated polynomials of 1 to 32 bits.
 - That damage doesn't slow a scan down. Scripts put a time limit on captures with many long lengths,
-  and on `--repair` for 100 MB of noise, 100 MB of damaged traffic and just 50 KB of a line that
-  idles on its sync word. (A few MB of that take minutes: see REVIEWS.md.) Another does so for
-  `--fold`, on an idle line and on a million frames and gaps.
+  and on `--repair` for 100 MB of noise, 100 MB of damaged traffic, and lines that idle on their sync
+  word, with and without frames. Another does so for `--fold`, on an idle line and on a million
+  frames and gaps. The times under Speed were measured by hand.
 - That a warning that can't be written changes neither the listing nor the exit code.
 - Parsing the command line, the warning's words, the words, line and column in a refusal, and which
   exit code each failure gets.
@@ -320,7 +336,8 @@ built program prints for 64 MiB of traffic, for damaged lengths of 8 MiB, for a 
 at offsets past 2^32.
 
 Repairs are compared with a slow model that tries every damage at every offset, for up to 8 pieces
-of traffic on buses whose `max_length` is at most 4, and for single frames of up to 257 bytes.
+of traffic on buses whose `max_length` is at most 4, for single frames of up to 257 bytes, and for
+lines that idle on their sync word, on buses whose `max_length` is at most 1.
 
 Folded listings are compared with the slow model's, for up to 60 pieces on buses whose `max_length`
 is at most 20, and with `--repair` for the same traffic as repairs are.
