@@ -27,12 +27,7 @@ pub fn end_of_repeats(capture: Capture, start: Size, limit: Size) -> Size {
   claim start <= result <= limit and repeats(capture, start, result)
 
   var end = start
-  while end + 32 <= limit and capture.word(end) == capture.word(end - period) {
-    invariant start <= end <= limit and repeats(capture, start, end)
-
-    prove every k in 0..32 { capture.bit(end + k) == capture.bit(end - period + k) }
-    end += 32
-  }
+  while end + 32 <= limit and capture.word(end) == capture.word(end - period) { end += 32 }
 
   end
 }

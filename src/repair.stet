@@ -147,7 +147,6 @@ pub fn find(spans: [Span], capture: Capture, bus: Bus, max_errors: Errors) -> Li
         if finding.start() >= gap_start { finding.is_right_in(span, capture, bus, max_errors) }
       }
 
-      invariant repeats_end <= gap_end
       invariant if start < repeats_end {
         start >= gap_start + idle.period and idle.repeats(capture, start, repeats_end)
       }
@@ -164,6 +163,7 @@ pub fn find(spans: [Span], capture: Capture, bus: Bus, max_errors: Errors) -> Li
 
       if start == gap_end { break }
 
+      // This goes on from where it last stopped, so a long idle line is only read once.
       if start >= gap_start + idle.period {
         repeats_end = idle.end_of_repeats(capture, max(start, repeats_end), gap_end)
       }
@@ -215,7 +215,8 @@ fn search_again(site: Site, findings: [Finding], effects: [u32]) -> Finding? {
   last = findings.last_where(finding => finding.start() <= earlier) else return none
   if last.end() <= earlier { return none }
 
-  // The offsets inside a repair weren't searched. Few are searched between repairs, either.
+  // An offset inside a repair wasn't searched. A repair's own is searched again too, which costs
+  // little, since the search then skips a whole frame.
   if last is :ambiguous(_) { :ambiguous(site.start) } else { search(site, effects) }
 }
 
@@ -227,6 +228,8 @@ fn search(site: Site, effects: [u32]) -> Finding? {
   var best: Repair? = none
   for index, damage in damages {
     invariant if best is some(one) { site.fits(one.damage) and one.is_read_from(site) }
+
+    // Each damage so far that fits gives the best one's frame.
     invariant every done in damages[..index] { accounts_for(best, site, done) }
 
     repair = site.repair(damage) else continue

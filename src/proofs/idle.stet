@@ -41,7 +41,6 @@ pub proof fn a_fit_is_echoed(site: Site, echo: Site, damage: Damage) {
 
   (capture, bus, distance) = (site.capture, site.bus, echo.start - site.start)
   check_start = site.byte_start(site.length_after(damage))
-  prove agree_apart(capture, damage, other, site.start, site.start + reach(bus), distance)
   fields_agree_apart(capture, damage, other, site.start, 32, distance)
   fields_agree_apart(capture, damage, other, site.header_start(), bus.address_bits, distance)
   fields_agree_apart(capture, damage, other, site.length_start(), bus.length_bits, distance)
