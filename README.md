@@ -227,9 +227,10 @@ damaged takes 3 to 5 seconds if its frames are short, and 7 to 9 if they're near
 false sync in a gap costs some 10 to 20 microseconds, so 100 MB of noise at `--errors 8` takes 30 to
 40 seconds.
 
-The exception is a line that repeats itself every 32 bits, as one does that idles low, high or on any
-sync word. That takes about as long with `--repair` as without. Only the longest frame's worth of it
-before each interruption is searched, so each frame or glitch adds up to 0.05 s.
+The exception is a line that repeats itself every 32 bits, as one does that idles low, high or on
+any sync word. There `--repair` adds about 0.3 s for each MB, or more if it finds rows to print.
+Only the longest frame's worth of it before each interruption is searched, so each frame or glitch
+adds up to 0.05 s.
 
 | The sync word | The line repeats | Capture | `--fold --repair` |
 |-|-|-|-|
