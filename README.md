@@ -26,9 +26,9 @@ offset    bits  what
 ```
 
 Offsets count bits from 0, and payloads are in hex. A false sync is listed under the gap or the
-frame that it starts in. If it verifies but starts inside an earlier frame, it's *displaced*, and its
-row still shows what it says. A payload of more than 256 bytes is shown there as its first 256 and
-`...`.
+frame that it starts in. If it verifies but starts inside an earlier frame, it's *displaced*, even if
+the earlier frame is the damaged one. Its row still shows what it says. A payload of more than 256
+bytes is shown there as its first 256 and `...`.
 
 ```text
 false sync  sync errors 0, verifies but overlaps the frame above: address 0x13, length 2, payload 6f6b
@@ -40,11 +40,13 @@ false sync  sync errors 0, verifies but overlaps the frame above: address 0x13, 
 
 - `CAPTURE` is raw bytes, with each byte's highest bit first, or `-` for standard input.
 - With `--text` (`-t`) it's the digits 0 and 1, of any number. White space and `#` comments are
-  ignored. A capture like that without `--text` gets a warning, and is still scanned as raw bytes.
+  ignored. A capture like that without `--text` gets a warning on standard error before the listing,
+  and is still scanned as raw bytes.
 - `--errors` (`-e`) is how many bits of a sync word may be wrong, from 0 (the default) to 32.
 - `--repair` (`-r`) adds the rows and the last line that are described under Repairs.
 - `--fold` (`-f`) gives the false syncs under each frame or gap one row, as described under Folding.
-- A UTF-8 byte-order mark at the start of a bus file or a text capture is skipped.
+- A UTF-8 byte-order mark at the start of a bus file or a text capture is skipped, and isn't counted
+  in a refusal's column. A second one, or one anywhere else, is ordinary bytes.
 
 It exits with 0 after any scan, even one that finds no frames, with 2 for a wrong option or a file
 that's unreadable or malformed, and with 3 if the listing couldn't be written. If its reader goes
