@@ -1,8 +1,10 @@
-// These tests run the real main on a simulated machine.
+// Runs the real main on a simulated machine. The demo is tested here, and each other subject has a
+// file in command/.
 import codec
 import sim
 import server/scenarios { CommandResult, run_command, start_command, write_file }
 import ./bus { Bus }
+import ./command/helpers { byte_bus, displaced, mark, refusal }
 import ./model_listing { model_listing, model_warns }
 import ./sender { demo_bus, digits, flipped, frame_digits, packed }
 import ./traffic {
@@ -10,8 +12,26 @@ import ./traffic {
   any_quick_bus, any_text_file, any_traffic,
 }
 
-const demo_bus_file: [u8] = embed "../examples/demo.bus"
-const demo_capture: [u8] = embed "../examples/demo.txt"
+pub const demo_bus_file: [u8] = embed "../examples/demo.bus"
+pub const demo_capture: [u8] = embed "../examples/demo.txt"
+
+// The machine starts with the files demo.bus, demo.txt and byte.bus.
+pub fn with_tool(scene: fn()) {
+  scenarios.run(main, autostart: false, () => {
+    write_file("demo.bus", demo_bus_file)
+    write_file("demo.txt", demo_capture)
+    write_file("byte.bus", byte_bus.text())
+    scene()
+  })
+}
+
+fn expect_listing(bus_file: [u8], input: Str, options: Str, expected: Str) {
+  with_tool(() => {
+    write_file("bus", bus_file)
+    write_file("capture", input)
+    expect run_command("bus capture --text {options}") == CommandResult { stdout: expected }
+  })
+}
 
 const byte_bus_file = """
   sync = 0x1acffc1d
@@ -31,15 +51,6 @@ const crc32_bus_file = """
   check_polynomial = 0x4c11db7
 
   """
-
-fn with_tool(scene: fn()) {
-  scenarios.run(main, autostart: false, () => {
-    write_file("demo.bus", demo_bus_file)
-    write_file("demo.txt", demo_capture)
-    write_file("byte.bus", byte_bus_file)
-    scene()
-  })
-}
 
 const demo_listing = """
   offset    bits  what
@@ -103,8 +114,6 @@ test "the reasons that the demo doesn't show" with scenarios {
     ]
   })
 }
-
-const displaced = "verifies but overlaps the frame above"
 
 test "a frame that's displaced by one that lost its last bit is shown" with scenarios {
   input = """
@@ -297,14 +306,6 @@ test "the demo's repairs" with scenarios {
   with_tool(() => {
     expect run_command("demo.bus demo.txt --text --errors 2 {each("--repair", "-r")}")
       == CommandResult { stdout: expected }
-  })
-}
-
-fn expect_listing(bus_file: [u8], input: Str, options: Str, expected: Str) {
-  with_tool(() => {
-    write_file("bus", bus_file)
-    write_file("capture", input)
-    expect run_command("bus capture --text {options}") == CommandResult { stdout: expected }
   })
 }
 
@@ -961,36 +962,6 @@ test "--fold does the same with --repair" (pieces: FewPieces) with scenarios {
   expect_folding(any_short_traffic(pieces, on), on, repairs: true)
 }
 
-fn refusal(message: Str) -> CommandResult {
-  CommandResult { exit_code: 2, stderr: "resync: {message}\n" }
-}
-
-test "bad input is refused with 2, and nothing is listed" with scenarios {
-  with_tool(() => {
-    write_file("odd.bus", "sync = 0xfffffffff")
-    expect run_command("x demo.txt") == refusal("x: no such file or folder")
-    expect run_command("demo.bus x") == refusal("x: no such file or folder")
-    expect run_command("demo.txt demo.bus") == refusal("demo.txt: line 4: expected key = value")
-    expect run_command("odd.bus demo.txt")
-      == refusal("odd.bus: line 1: sync must be a number from 0 to 4294967295")
-    expect run_command("demo.bus demo.bus -t")
-      == refusal("demo.bus: line 2, column 1: expected 0 or 1")
-    expect run_command("demo.bus demo.txt -e 33")
-      == refusal("--errors must be 0 to 32 (see --help)")
-  })
-}
-
-test "a refusal's line is the same with any kind of line break" with scenarios {
-  line_break = each("\n", "\r\n", "\r")
-  with_tool(() => {
-    write_file("odd", ["# odd", "", "01x"].join(line_break))
-    expect run_command("odd demo.txt") == refusal("odd: line 3: expected key = value")
-    expect run_command("demo.bus odd -t") == refusal("odd: line 3, column 3: expected 0 or 1")
-  })
-}
-
-const mark = "\u{feff}"
-
 test "a byte-order mark is skipped in a bus file and in a text capture" with scenarios {
   text = "101\n" + frame_digits(bus.parse(byte_bus_file), 0x12, "Hi") + "\n"
   with_tool(() => {
@@ -1008,26 +979,6 @@ test "a byte-order mark is skipped in a bus file and in a text capture" with sce
   })
 }
 
-test "a refusal's line and column don't count a byte-order mark" with scenarios {
-  with_tool(() => {
-    write_file("odd", "{mark}01x\n")
-    write_file("odd.bus", "{mark}\rsync")
-    expect run_command("byte.bus odd --text") == refusal("odd: line 1, column 3: expected 0 or 1")
-    expect run_command("odd.bus demo.txt") == refusal("odd.bus: line 2: expected key = value")
-  })
-}
-
-test "a second byte-order mark is refused, and so is a later one" with scenarios {
-  (first, line) = each(("{mark}{mark}", 1), ("\n{mark}", 2))
-  with_tool(() => {
-    write_file("bus", first + byte_bus_file)
-    write_file("odd", first + "01\n")
-    expect run_command("bus demo.txt --text") == refusal("bus: line {line}: {unknown_key}")
-    expect run_command("byte.bus odd --text")
-      == refusal("odd: line {line}, column 1: expected 0 or 1")
-  })
-}
-
 test "a byte-order mark is 24 bits of a raw capture" with scenarios {
   on = bus.parse(byte_bus_file)
   with_tool(() => {
@@ -1036,28 +987,5 @@ test "a byte-order mark is 24 bits of a raw capture" with scenarios {
       "     0      24  gap",
       "    24      64  frame       sync errors 0, address 0x01, length 0",
     ]
-  })
-}
-
-const unknown_key = "the key must be one of sync, address_bits, length_bits, max_length, "
-  + "check_bits, check_polynomial, check_initial, check_final_xor"
-
-test "a bus file's refusal says what's wrong with it" with scenarios {
-  with_tool(() => {
-    write_file("unknown", concat([demo_bus_file, "Sync = 1"]))
-    write_file("repeated", concat([demo_bus_file, "length_bits = 6"]))
-    write_file("empty", "")
-    expect run_command("unknown demo.txt") == refusal("unknown: line 10: {unknown_key}")
-    expect run_command("repeated demo.txt")
-      == refusal("repeated: line 10: length_bits is given twice")
-    expect run_command("empty demo.txt") == refusal("empty: sync is missing")
-  })
-}
-
-test "a reader that goes away ends the tool with 141" with scenarios {
-  with_tool(() => {
-    process = start_command("demo.bus demo.txt")
-    process.close_output()
-    expect process.wait_for_exit(1m) == 141
   })
 }

@@ -1,0 +1,47 @@
+// What the tests of the whole command share.
+import server/scenarios { CommandResult }
+import ../bus
+import ../sender { frame_digits }
+
+// A test gives the keys in which its bus differs from these. One that's none is left out of the
+// file.
+pub data BusFile {
+  sync: u32 = 0x1acf_fc1d,
+  address_bits: u32 = 8,
+  length_bits: u32 = 8,
+  check_bits: u32 = 16,
+  check_polynomial: u32 = 0x1021,
+  check_initial: u32? = 0xffff,
+  check_final_xor: u32? = none,
+  max_length: u32? = none,
+}
+
+// Its address and its length are a byte each, so a frame's payload starts at its bit 48.
+pub const byte_bus = BusFile {}
+
+pub fn BusFile.text(self) -> Text {
+  setting("sync", @sync)
+    + setting("address_bits", @address_bits)
+    + setting("length_bits", @length_bits)
+    + setting("check_bits", @check_bits)
+    + setting("check_polynomial", @check_polynomial)
+    + setting("check_initial", @check_initial)
+    + setting("check_final_xor", @check_final_xor)
+    + setting("max_length", @max_length)
+}
+
+fn setting(key: Str, value: u32?) -> Text {
+  if value is some(number) { "{key} = 0x{u64(number).hex(1)}\n" } else { "" }
+}
+
+// The digits of an intact frame.
+pub fn BusFile.frame(self, address: u32, payload: [u8]) -> Text {
+  frame_digits(bus.parse(@text()), address, payload)
+}
+
+pub const displaced = "verifies but overlaps the frame above"
+pub const mark = "\u{feff}"
+
+pub fn refusal(message: Str) -> CommandResult {
+  CommandResult { exit_code: 2, stderr: "resync: {message}\n" }
+}
