@@ -41,6 +41,7 @@ pub fn BusFile.frame(self, address: u32, payload: [u8]) -> Text {
 
 pub const displaced = "verifies but overlaps the frame above"
 pub const mark = "\u{feff}"
+pub const warning = "resync: warning: the capture looks like text; did you mean --text?\n"
 
 pub fn refusal(message: Str) -> CommandResult {
   CommandResult { exit_code: 2, stderr: "resync: {message}\n" }
