@@ -4,7 +4,7 @@ import codec
 import sim
 import server/scenarios { CommandResult, run_command, start_command, write_file }
 import ./bus { Bus }
-import ./command/helpers { byte_bus, displaced, warning }
+import ./command/helpers { byte_bus, displaced }
 import ./model_listing { model_listing, model_warns }
 import ./sender { demo_bus, digits, flipped, frame_digits, packed }
 import ./traffic {
@@ -74,137 +74,6 @@ test "the demo, with errors allowed and without" with scenarios {
     expect run_command("demo.bus demo.txt --text --errors 2")
       == CommandResult { stdout: demo_listing }
     expect run_command("demo.bus demo.txt -t").stdout.contains("\n    90     162  gap\n")
-  })
-}
-
-test "a binary capture, and an empty one" with scenarios {
-  with_tool(() => {
-    write_file("raw", capture.from_text("111" + frame_digits(demo_bus(), 1, [0xff])).bytes)
-    expect run_command("demo.bus raw").stdout.lines()[1..3] == [
-      "     0       3  gap",
-      "     3      69  frame       sync errors 0, address 0x01, length 1, payload ff",
-    ]
-
-    expect run_command("demo.bus -", input: "").stdout
-      == "offset    bits  what\n0 frames, 0 gaps, 0 false syncs; unexplained bits: 0 of 0\n"
-  })
-}
-
-test "the reasons that the demo doesn't show" with scenarios {
-  with_tool(() => {
-    write_file("short.bus", concat([demo_bus_file, "max_length = 8"]))
-    inner = capture.from_text(frame_digits(demo_bus(), 1, [])).bytes
-    too_long = frame_digits(demo_bus(), 3, "123456789")
-    input = frame_digits(demo_bus(), 2, inner) + too_long + too_long[..44]
-    expect run_command("short.bus - --text", input: input).stdout.lines()[2..6] == [
-      "    45       -  false sync  sync errors 0, verifies but overlaps the frame above: "
-        + "address 0x01, length 0",
-      "   125     177  gap",
-      "   125       -  false sync  sync errors 0, length 9 is over the bus's limit of 8",
-      "   258       -  false sync  sync errors 0, header runs past the end of the capture",
-    ]
-  })
-}
-
-test "a frame that's displaced by one that lost its last bit is shown" with scenarios {
-  input = """
-    0001101011001111111111000001110100010100000000100100100001101001010000100001110
-    00011010110011111111110000011101000100110000001001101111011010111010110000000010
-    000110101100111111111100000111010001010000000001001000010101010001001101
-
-    """
-
-  with_tool(() => {
-    expect run_command("byte.bus - --text", input: input) == CommandResult {
-      stdout: """
-        offset    bits  what
-             0      80  frame       sync errors 0, address 0x14, length 2, payload 4869
-            79       -  false sync  sync errors 0, {displaced}: address 0x13, length 2, payload 6f6b
-            80      79  gap
-           159      72  frame       sync errors 0, address 0x14, length 1, payload 21
-        2 frames, 1 gap, 1 false sync; unexplained bits: 79 of 231
-
-        """,
-    }
-  })
-}
-
-test "a displaced frame may have sync errors, and no payload" with scenarios {
-  on = bus.parse(byte_bus_file)
-  input = frame_digits(on, 0x20, packed(flipped(frame_digits(on, 5, []), 4)))
-  with_tool(() => {
-    expect run_command("byte.bus - --text --errors 1", input: input) == CommandResult {
-      stdout: """
-        offset    bits  what
-             0     128  frame       sync errors 0, address 0x20, length 8, payload 12cffc1d0500e2fa
-            48       -  false sync  sync errors 1, {displaced}: address 0x05, length 0
-        1 frame, 0 gaps, 1 false sync; unexplained bits: 0 of 128
-
-        """,
-    }
-  })
-}
-
-test "only a displaced frame's payload is shortened, and only past 256 bytes" with scenarios {
-  bus_file = byte_bus_file.replace("length_bits = 8", "length_bits = 12")
-  on = bus.parse(bus_file)
-  bytes = List.filled_by(256, index => u8(index))
-  lost_last_bit = frame_digits(on, 0x13, [])[..67]
-  input = lost_last_bit
-    + frame_digits(on, 1, bytes)
-    + lost_last_bit
-    + frame_digits(on, 2, bytes + [0xaa])
-    + frame_digits(on, 3, bytes + [0xbb])
-
-  payload = "payload {codec.hex(bytes)}"
-  with_tool(() => {
-    write_file("bus", bus_file)
-    expect run_command("bus - --text", input: input) == CommandResult {
-      stdout: """
-        offset    bits  what
-             0      68  frame       sync errors 0, address 0x13, length 0
-            67       -  false sync  sync errors 0, {displaced}: address 0x01, length 256, {payload}
-            68    2115  gap
-          2183      68  frame       sync errors 0, address 0x13, length 0
-          2250       -  false sync  sync errors 0, {displaced}: address 0x02, length 257, {payload}...
-          2251    2123  gap
-          4374    2124  frame       sync errors 0, address 0x03, length 257, {payload}bb
-        3 frames, 2 gaps, 2 false syncs; unexplained bits: 4,238 of 6,498
-
-        """,
-    }
-  })
-}
-
-type Form = binary | text
-
-test "damaged traffic, read from files, is listed as the model lists it" (
-  pieces: Pieces,
-  form: Form,
-  is_piped: Bool,
-) with scenarios {
-  on = any_bus()
-  sent = any_traffic(pieces, on)
-  max_errors = any_max_errors()
-  bus_file = any_bus_file(on)
-  (file, recorded, flag) = match form {
-    :binary => (packed(sent), sent.pad_end(sent.size.round_up(8), '0'), "")
-    :text => (any_text_file(sent).into_bytes(), sent, "--text")
-  }
-
-  with_tool(() => {
-    write_file("bus", bus_file)
-    write_file("capture", file)
-    listed = if is_piped {
-      run_command("bus - --errors {max_errors} {flag}", input: file)
-    } else {
-      run_command("bus capture --errors {max_errors} {flag}")
-    }
-
-    expect listed == CommandResult {
-      stdout: model_listing(recorded, on, max_errors),
-      stderr: if form is :binary and model_warns(file) { warning } else { "" },
-    }
   })
 }
 

@@ -1,6 +1,7 @@
 // What the tests of the whole command share.
-import server/scenarios { CommandResult }
+import server/scenarios { CommandResult, run_command, write_file }
 import ../bus
+import ../main { with_tool }
 import ../sender { frame_digits }
 
 // A test gives the keys in which its bus differs from these. One that's none is left out of the
@@ -18,6 +19,9 @@ pub data BusFile {
 
 // Its address and its length are a byte each, so a frame's payload starts at its bit 48.
 pub const byte_bus = BusFile {}
+
+// The bus of examples/demo.bus, whose payload starts at bit 45.
+pub const narrow_bus = BusFile { address_bits: 7, length_bits: 6 }
 
 pub fn BusFile.text(self) -> Text {
   setting("sync", @sync)
@@ -37,6 +41,15 @@ fn setting(key: Str, value: u32?) -> Text {
 // The digits of an intact frame.
 pub fn BusFile.frame(self, address: u32, payload: [u8]) -> Text {
   frame_digits(bus.parse(@text()), address, payload)
+}
+
+// The capture is a text file with a line for each piece that was sent.
+pub fn expect_listing(on: BusFile, sent: [Text], options: Str, expected: Str) {
+  with_tool(() => {
+    write_file("bus", on.text())
+    write_file("capture", sent.join("\n"))
+    expect run_command("bus capture --text {options}") == CommandResult { stdout: expected }
+  })
 }
 
 pub const displaced = "verifies but overlaps the frame above"
