@@ -15,6 +15,12 @@ pub fn flipped(text: Str, at: Int) -> Text {
   "{text[..at]}{if text[at] == '0' { "1" } else { "0" }}{text[at + 1..]}"
 }
 
+pub fn flipped_each(text: Str, places: [Int]) -> Text {
+  var damaged = copy text
+  for at in places { damaged = flipped(damaged, at) }
+  damaged
+}
+
 pub fn dropped(text: Str, at: Int) -> Text { "{text[..at]}{text[at + 1..]}" }
 
 pub fn check_digits(crc: Crc, message: Str) -> Text {

@@ -23,6 +23,12 @@ pub const byte_bus = BusFile {}
 // The bus of examples/demo.bus, whose payload starts at bit 45.
 pub const narrow_bus = BusFile { address_bits: 7, length_bits: 6 }
 
+pub const crc32_bus = BusFile {
+  check_bits: 32,
+  check_polynomial: 0x04c1_1db7,
+  check_initial: 0xffff_ffff,
+}
+
 pub fn BusFile.text(self) -> Text {
   setting("sync", @sync)
     + setting("address_bits", @address_bits)
