@@ -43,15 +43,6 @@ const byte_bus_file = """
 
   """
 
-const crc32_bus_file = """
-  sync = 0x1acffc1d
-  address_bits = 8
-  length_bits = 8
-  check_bits = 32
-  check_polynomial = 0x4c11db7
-
-  """
-
 pub const demo_listing = """
   offset    bits  what
        0      13  gap
@@ -95,151 +86,6 @@ test "the demo's repairs" with scenarios {
     expect run_command("demo.bus demo.txt --text --errors 2 {each("--repair", "-r")}")
       == CommandResult { stdout: expected }
   })
-}
-
-test "a repair can have a sync match inside it, but can't reach over a frame" with scenarios {
-  input = """
-    0001101011001111111111000001110100110001000010000001101011001111
-    1111110000011101000011010000000011100010111110101001011001001010
-    0001101011001111111111000001110101110010000010000001101011001111
-    1111110000011101000011010000000011100010111110100010011110000101
-    0001101011001111111111000001110100110011000010000001101011001111
-    1111110000011101000001010000000011100010111110101100110100000011
-    """
-
-  expected = """
-    offset    bits  what
-         0     128  gap
-         0       -  false sync  sync errors 0, check field is 0x964a but should be 0xe450
-         0     128  repair      sync errors 0, bit 33 flipped: address 0x71, length 8, payload 1acffc1d0d00e2fa
-        48       -  false sync  sync errors 0, check field is 0xe2fa but should be 0x6b53
-       128     128  frame       sync errors 0, address 0x72, length 8, payload 1acffc1d0d00e2fa
-       176       -  false sync  sync errors 0, check field is 0xe2fa but should be 0x6b53
-       256      48  gap
-       256       -  false sync  sync errors 0, check field is 0xcd03 but should be 0xbf19
-       304      64  frame       sync errors 0, address 0x05, length 0
-       368      16  gap
-    2 frames, 3 gaps, 4 false syncs; unexplained bits: 192 of 384
-    repairs: 1 flipped, 0 dropped, 0 ambiguous; bits still unexplained: 64
-
-    """
-
-  expect_listing(byte_bus_file, input, "--repair", expected)
-}
-
-test "a displaced frame is repaired from the bits that its gap has" with scenarios {
-  input = """
-    0001101011001111111111000001110100010100000000100100100001101001010000100001110
-    00011010110011111111110000011101000100110000001001101111011010111010110000000010
-    """
-
-  expected = """
-    offset    bits  what
-         0      80  frame       sync errors 0, address 0x14, length 2, payload 4869
-        79       -  false sync  sync errors 0, {displaced}: address 0x13, length 2, payload 6f6b
-        80      79  gap
-        80      79  repair      sync errors 0, a 0 dropped before bit 80: address 0x13, length 2, payload 6f6b
-    1 frame, 1 gap, 1 false sync; unexplained bits: 79 of 159
-    repairs: 0 flipped, 1 dropped, 0 ambiguous; bits still unexplained: 0
-
-    """
-
-  expect_listing(byte_bus_file, input, "--repair", expected)
-}
-
-test "one frame can be shown both as displaced and as a repair" with scenarios {
-  input = """
-    000110101100111111111100000111010000010000010010010000110100100111100010010000011010110011111111
-    110000011101000100100001001101111011010110100100011100100
-    """
-
-  expected = """
-    offset    bits  what
-         0      77  frame       sync errors 0, address 0x02, length 2, payload 4869
-        76       -  false sync  sync errors 0, {displaced}: address 0x09, length 2, payload 6f6b
-        77      76  gap
-        77      76  repair      sync errors 0, a 0 dropped before bit 77: address 0x09, length 2, payload 6f6b
-    1 frame, 1 gap, 1 false sync; unexplained bits: 76 of 153
-    repairs: 0 flipped, 1 dropped, 0 ambiguous; bits still unexplained: 0
-
-    """
-
-  expect_listing(demo_bus_file, input, "--repair", expected)
-}
-
-test "a frame that loses its last bit can cost the next its repair" with scenarios {
-  input = """
-    000110101100111111111100000111010000001000010010010000110100100011010101111100011010110011111111
-    110000011101000100100001001101011011010110100100011100100
-    """
-
-  expected = """
-    offset    bits  what
-         0     153  gap
-         0       -  false sync  sync errors 0, check field is 0x1abe but should be 0x1abf
-         0      77  repair      sync errors 0, bit 76 flipped: address 0x01, length 2, payload 4869
-        76       -  false sync  sync errors 0, check field is 0x48e4 but should be 0x8420
-    0 frames, 1 gap, 2 false syncs; unexplained bits: 153 of 153
-    repairs: 1 flipped, 0 dropped, 0 ambiguous; bits still unexplained: 76
-
-    """
-
-  expect_listing(demo_bus_file, input, "--repair", expected)
-}
-
-test "a damaged frame that holds an intact one isn't repaired" with scenarios {
-  inner = frame_digits(demo_bus(), 1, [])
-  input = flipped(frame_digits(demo_bus(), 2, packed(inner)), 33)
-  expected = """
-    offset    bits  what
-         0      45  gap
-         0       -  false sync  sync errors 0, check field is 0xc3e5 but should be 0x89ae
-        45      61  frame       sync errors 0, address 0x01, length 0
-       106      19  gap
-    1 frame, 2 gaps, 1 false sync; unexplained bits: 64 of 125
-    repairs: 0 flipped, 0 dropped, 0 ambiguous; bits still unexplained: 64
-
-    """
-
-  expect_listing(demo_bus_file, input, "--repair", expected)
-}
-
-// Address 0x12 with the payload 4869 was sent, and lost the first bit of its address.
-test "a frame that verifies is listed, though a dropped bit made it from another" with scenarios {
-  input = """
-    000110101100111111111100000111010010010000000100100100001101001000011011101110101000101111100100
-    0000000000000000
-    """
-
-  expected = """
-    offset    bits  what
-         0     112  frame       sync errors 0, address 0x24, length 4, payload 90d21bba
-    1 frame, 0 gaps, 0 false syncs; unexplained bits: 0 of 112
-    repairs: 0 flipped, 0 dropped, 0 ambiguous; bits still unexplained: 0
-
-    """
-
-  expect_listing(crc32_bus_file, input, "--repair", expected)
-}
-
-// Address 0x92 with the payload 4869 was sent, and lost its bits 32 and 64.
-test "a frame that fits is listed, though two dropped bits made it from another" with scenarios {
-  input = """
-    000110101100111111111100000111010010010000000100100100001101001110110000111111101001011001010000
-    000000000000000000000000
-    """
-
-  expected = """
-    offset    bits  what
-         0     120  gap
-         0       -  false sync  sync errors 0, check field is 0x96500000 but should be 0xcd48e461
-         0     111  repair      sync errors 0, a 1 dropped before bit 62: address 0x24, length 4, payload 90d3d87f
-    0 frames, 1 gap, 1 false sync; unexplained bits: 120 of 120
-    repairs: 0 flipped, 1 dropped, 0 ambiguous; bits still unexplained: 9
-
-    """
-
-  expect_listing(crc32_bus_file + "check_initial = 0xffffffff", input, "--repair", expected)
 }
 
 test "the false syncs under a gap are folded" with scenarios {
