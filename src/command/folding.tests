@@ -137,6 +137,31 @@ test "displaced frames keep their rows, and the other false syncs fold around th
   expect_listing(byte_bus, sent, "--fold --errors 1", expected)
 }
 
+test "a displaced frame keeps its row among a fold and a repair" with scenarios {
+  damaged = flipped(byte_bus.frame(6, []), 63)
+  sent = [
+    byte_bus.frame(1, packed(damaged + byte_bus.frame(5, "k") + damaged + damaged)),
+    flipped(byte_bus.frame(2, "Hi"), 50),
+    flipped(byte_bus.frame(3, []), 7),
+  ]
+
+  expected = """
+    offset    bits  what
+         0     328  frame       sync errors 0, address 0x01, length 33, payload 1acffc1d0600b7a81acffc1d05016bc9901acffc1d0600b7a81acffc1d0600b7a8
+        48       -  folded      3 false syncs, the last at bit 248, fewest sync errors 0
+       112       -  false sync  sync errors 0, {displaced}: address 0x05, length 1, payload 6b
+       328      80  gap
+       328       -  false sync  sync errors 0, check field is 0x7e22 but should be 0x78c4
+       328      80  repair      sync errors 0, bit 378 flipped: address 0x02, length 2, payload 4869
+       408      64  frame       sync errors 1, address 0x03, length 0
+    2 frames, 1 gap, 5 false syncs; unexplained bits: 80 of 472
+    repairs: 1 flipped, 0 dropped, 0 ambiguous; bits still unexplained: 0
+
+    """
+
+  expect_listing(byte_bus, sent, "--fold --repair --errors 1", expected)
+}
+
 test "a fold's count has commas, and its last offset has none" with scenarios {
   with_tool(() => {
     write_file("bus", BusFile { sync: 0x5555_5555 }.text())

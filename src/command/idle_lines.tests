@@ -68,6 +68,68 @@ test "damaged frames are repaired on a line that idles on its sync word" with sc
   expect_listing(on, sent, "--fold --repair", expected)
 }
 
+// Its frames are so short, and its check field so narrow, that a frame can fit the idling itself.
+const tiny_bus = BusFile {
+  address_bits: 4,
+  length_bits: 2,
+  check_bits: 6,
+  check_polynomial: 0x2f,
+  check_initial: 0x3f,
+  check_final_xor: 0,
+}
+
+test "an idle line can be ambiguous at each repeat" with scenarios {
+  on = BusFile { ..tiny_bus, sync: 0x3ceb_3ffd }
+  sent = [idling(on, 224), on.frame(9, "A"), idling(on, 171)]
+
+  expected = """
+    offset    bits  what
+         0     224  gap
+         0       -  folded      7 false syncs, the last at bit 192, fewest sync errors 0
+         0       -  ambiguous   more than one frame fits
+        32       -  ambiguous   more than one frame fits
+        64       -  ambiguous   more than one frame fits
+        96       -  ambiguous   more than one frame fits
+       128       -  ambiguous   more than one frame fits
+       224      52  frame       sync errors 0, address 0x9, length 1, payload 41
+       276     171  gap
+       276       -  folded      5 false syncs, the last at bit 404, fewest sync errors 0
+       276       -  ambiguous   more than one frame fits
+       308       -  ambiguous   more than one frame fits
+       340       -  ambiguous   more than one frame fits
+       372       -  ambiguous   more than one frame fits
+    1 frame, 2 gaps, 12 false syncs; unexplained bits: 395 of 447
+    repairs: 0 flipped, 0 dropped, 9 ambiguous; bits still unexplained: 395
+
+    """
+
+  expect_listing(on, sent, "--fold --repair", expected)
+}
+
+test "an idle line can be repaired over and over" with scenarios {
+  on = BusFile { ..tiny_bus, sync: 0x94b2_b8fd }
+  sent = [idling(on, 224), on.frame(9, "A"), idling(on, 171)]
+
+  expected = """
+    offset    bits  what
+         0     224  gap
+         0       -  folded      7 false syncs, the last at bit 192, fewest sync errors 0
+         0      51  repair      sync errors 0, a 1 dropped before bit 45: address 0x9, length 1, payload 2d
+        64      51  repair      sync errors 0, a 1 dropped before bit 109: address 0x9, length 1, payload 2d
+       128      51  repair      sync errors 0, a 1 dropped before bit 173: address 0x9, length 1, payload 2d
+       224      52  frame       sync errors 0, address 0x9, length 1, payload 41
+       276     171  gap
+       276       -  folded      5 false syncs, the last at bit 404, fewest sync errors 0
+       276      51  repair      sync errors 0, a 1 dropped before bit 321: address 0x9, length 1, payload 2d
+       340      51  repair      sync errors 0, a 1 dropped before bit 385: address 0x9, length 1, payload 2d
+    1 frame, 2 gaps, 12 false syncs; unexplained bits: 395 of 447
+    repairs: 0 flipped, 5 dropped, 0 ambiguous; bits still unexplained: 140
+
+    """
+
+  expect_listing(on, sent, "--fold --repair", expected)
+}
+
 test "a damaged frame that's sent again and again is repaired each time that it's whole"
     with scenarios {
   damaged = flipped(narrow_bus.frame(0x14, "no"), 47)

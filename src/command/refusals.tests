@@ -1,7 +1,7 @@
 // What the command says and exits with when it can't give a listing.
 import server/scenarios { run_command, start_command, write_file }
 import ../main { demo_bus_file, with_tool }
-import ./helpers { byte_bus, mark, refusal }
+import ./helpers { BusFile, byte_bus, mark, refusal }
 
 const unknown_key = "the key must be one of sync, address_bits, length_bits, max_length, "
   + "check_bits, check_polynomial, check_initial, check_final_xor"
@@ -30,6 +30,22 @@ test "a bus file's refusal says what's wrong with it" with scenarios {
     expect run_command("repeated demo.txt")
       == refusal("repeated: line 10: length_bits is given twice")
     expect run_command("empty demo.txt") == refusal("empty: sync is missing")
+  })
+}
+
+test "a repeated key, a polynomial of 0 and 33 errors are refused, with no warning" with scenarios {
+  on = BusFile { check_final_xor: 0 }
+  with_tool(() => {
+    write_file("bus", on.text())
+    write_file("repeated", on.text() + "length_bits = 8\n")
+    write_file("zero", BusFile { ..on, check_polynomial: 0 }.text())
+    write_file("capture", "0101\n")
+    expect run_command("repeated capture")
+      == refusal("repeated: line 8: length_bits is given twice")
+    expect run_command("zero capture --text")
+      == refusal("zero: line 5: check_polynomial must be a number from 1 to 65535")
+    expect run_command("bus capture --text --errors 33")
+      == refusal("--errors must be 0 to 32 (see --help)")
   })
 }
 

@@ -156,6 +156,28 @@ test "a payload of 256 bytes is repaired and shown whole, but not one of 257" wi
   expect_listing(on, sent, "--repair", expected)
 }
 
+test "a frame is repaired if every field has 32 bits" with scenarios {
+  on = BusFile { ..crc32_bus, address_bits: 32, length_bits: 32, check_final_xor: 0xffff_ffff }
+  frame = on.frame(0xbeef, "ok")
+  sent = [on.frame(0xffff_ffff, [1]), flipped(frame, 64), dropped(frame, 32), frame]
+
+  expected = """
+    offset    bits  what
+         0     136  frame       sync errors 0, address 0xffffffff, length 1, payload 01
+       136     287  gap
+       136       -  false sync  sync errors 0, length 2147483650 runs past the end of the capture
+       136     144  repair      sync errors 0, bit 200 flipped: address 0x0000beef, length 2, payload 6f6b
+       280       -  false sync  sync errors 0, check field is 0xa628359f but should be 0x421dcb66
+       280     143  repair      sync errors 0, a 0 dropped before bit 312: address 0x0000beef, length 2, payload 6f6b
+       423     144  frame       sync errors 0, address 0x0000beef, length 2, payload 6f6b
+    2 frames, 1 gap, 2 false syncs; unexplained bits: 287 of 567
+    repairs: 1 flipped, 1 dropped, 0 ambiguous; bits still unexplained: 0
+
+    """
+
+  expect_listing(on, sent, "--repair", expected)
+}
+
 test "a narrow check field can leave two frames that fit" with scenarios {
   on = BusFile { check_bits: 8, check_polynomial: 0x07, check_initial: 0 }
   sent = [flipped(on.frame(0x51, "abc"), 50), flipped(on.frame(0x52, "d"), 50)]

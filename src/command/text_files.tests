@@ -3,7 +3,7 @@ import sim
 import server/scenarios { CommandResult, run_command, write_file }
 import ../main { demo_bus_file, demo_capture, demo_listing, with_tool }
 import ../model_listing { model_listing }
-import ../sender { demo_bus, digits, packed }
+import ../sender { demo_bus, digits, flipped, packed }
 import ./helpers { BusFile, byte_bus, mark, refusal, warning }
 
 test "a carriage return ends a comment" with scenarios {
@@ -12,6 +12,60 @@ test "a carriage return ends a comment" with scenarios {
     write_file("mixed.bus", demo_bus_file.replace("0x1021\n", "0x1021 # CCITT\r"))
     files = each("demo.bus cr.txt", "mixed.bus demo.txt")
     expect run_command("{files} --text --errors 2") == CommandResult { stdout: demo_listing }
+  })
+}
+
+test "an odd bus and its capture are read with carriage returns for line ends" with scenarios {
+  bus_lines = [
+    "# An odd bus",
+    "check_final_xor=0b11111111111",
+    "sync = 0xEB90146F # comment",
+    "address_bits = 5",
+    "",
+    "length_bits = 3",
+    "max_length = 4",
+    "check_bits = 11",
+    "check_polynomial = 901",
+    "check_initial = 0x1a",
+  ]
+
+  on = BusFile {
+    sync: 0xeb90_146f,
+    address_bits: 5,
+    length_bits: 3,
+    check_bits: 11,
+    check_polynomial: 901,
+    check_initial: 0x1a,
+    check_final_xor: 0x7ff,
+  }
+
+  sent = [
+    "101",
+    on.frame(3, [0, 0xff]),
+    on.frame(0x1f, "12345"),
+    on.frame(0, []),
+    flipped(on.frame(9, "z"), 42),
+    on.frame(1, "a")[..39],
+  ]
+
+  expected = """
+    offset    bits  what
+         0       3  gap
+         3      67  frame       sync errors 0, address 0x03, length 2, payload 00ff
+        70      91  gap
+        70       -  false sync  sync errors 0, length 5 is over the bus's limit of 4
+       161      51  frame       sync errors 0, address 0x00, length 0
+       212      98  gap
+       212       -  false sync  sync errors 0, check field is 0x5fc but should be 0x760
+       271       -  false sync  sync errors 0, header runs past the end of the capture
+    2 frames, 3 gaps, 3 false syncs; unexplained bits: 192 of 310
+
+    """
+
+  with_tool(() => {
+    write_file("bus", bus_lines.join("\r") + "\r")
+    expect run_command("bus - --text", input: "# probe 2\r{sent.join(" # 01\r")}\r\n")
+      == CommandResult { stdout: expected }
   })
 }
 
