@@ -1,8 +1,7 @@
 import ./capture { from_text }
+import ./sender { digits }
 
 const word: u32 = 0x1acf_fc1d
-
-fn digits(bits: u32) -> Text { u64(bits).to_radix(2, 32) }
 
 // Runs both scans, and expects them to agree.
 fn scan_text(text: Str, sync_word: u32, max_errors: Errors) -> List<Match> {
@@ -13,12 +12,13 @@ fn scan_text(text: Str, sync_word: u32, max_errors: Errors) -> List<Match> {
 
 test "a sync word is found at any offset, with the header that follows it" {
   start = each(0..140)
-  text = "0".repeat(start) + digits(word) + digits(0xdead_beef) + digits(0x0123_4567) + "111"
+  header = digits(0xdead_beef, 32) + digits(0x0123_4567, 32)
+  text = "0".repeat(start) + digits(word, 32) + header + "111"
   expect scan_text(text, word, 0) == [Match { start, errors: 0, header: 0xdead_beef_0123_4567 }]
 }
 
 test "a match may have as many errors as are allowed, and no more" {
-  text = "101" + digits(word ^ 0x8001_0001)
+  text = "101" + digits(word ^ 0x8001_0001, 32)
   expect scan_text(text, word, 2) == []
   expect scan_text(text, word, 3) == [Match { start: 3, errors: 3, header: 0 }]
 }
@@ -36,8 +36,8 @@ test "both scans find what comparing digits finds" (
   sync_word: u32,
   max_errors: Errors,
 ) {
-  text = words.map(digits).join("1") + "1".repeat(tail)
-  wanted = digits(sync_word)
+  text = words.map(bits => digits(bits, 32)).join("1") + "1".repeat(tail)
+  wanted = digits(sync_word, 32)
   var expected = List<(Int, Int)>()
   for start in 0..text.size - 31 {
     var errors = 0
