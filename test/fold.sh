@@ -2,21 +2,9 @@
 # Runs the built program, $PROGRAM, with --fold on one gap that has millions of false syncs, and on
 # a million frames and gaps. The second would take hours if each fold read all the false syncs.
 set -eu
+. "$(dirname "$0")/helpers.sh"
 
-# Compares the listing with standard input. No scan here needs more than a few seconds.
-expect_listing() {
-  timeout 60 "$PROGRAM" bus capture --fold "$@" > out || { echo "the scan ended with $?"; exit 1; }
-  cmp - out || { echo "the listing ends with:"; tail -n 5 out | cut -c 1-200; exit 1; }
-}
-
-cat > bus <<'END'
-sync = 0x1acffc1d
-address_bits = 8
-length_bits = 8
-check_bits = 16
-check_polynomial = 0x1021
-check_initial = 0xffff
-END
+write_bus
 
 # Each block has an intact frame, and two with a wrong check field, one with a sync error too.
 {
@@ -25,10 +13,8 @@ END
   printf '\032\317\374\035\022\002\110\151\145\204'
 } > capture
 
-for _ in $(seq 19); do
-  cat capture capture > doubled
-  mv doubled capture
-done
+double capture 19
+scan_within 60 --fold --errors 1
 
 awk 'BEGIN {
   row = "%9s  %9s  %s\n"
@@ -42,13 +28,13 @@ awk 'BEGIN {
 
   printf "524,288 frames, 524,288 gaps, 1,048,576 false syncs; "
   print "unexplained bits: 83,886,080 of 125,829,120"
-}' | expect_listing --errors 1
+}' | expect_listing
 
 # A line that idles on its sync word matches at every other bit.
-sed 's/0x1acffc1d/0x55555555/' bus > idle
-mv idle bus
+write_bus sync=0x55555555
 head -c 1000000 /dev/zero | tr '\000' U > capture
 
+scan_within 60 --fold
 expect_listing <<'END'
  offset     bits  what
       0  8000000  gap

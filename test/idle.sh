@@ -2,21 +2,12 @@
 # Runs the built program, $PROGRAM, on lines that idle on their sync word, where every repeat is a
 # false sync. Adding --repair mustn't take much longer than the scan does without it.
 set -eu
-
-# Takes the sync word, and then the check field's bits, polynomial and first value.
-write_bus() {
-  printf '%s\n' "sync = $1" 'address_bits = 8' 'length_bits = 8' \
-    "check_bits = $2" "check_polynomial = $3" "check_initial = $4" > bus
-}
+. "$(dirname "$0")/helpers.sh"
 
 # Prints a number of bytes, which repeat a word.
 idle() {
   for shift in 24 16 8 0; do printf "\\$(printf %o $(($1 >> shift & 255)))"; done > words
-  while [ "$(wc -c < words)" -lt "$2" ]; do
-    cat words words > doubled
-    mv doubled words
-  done
-
+  while [ "$(wc -c < words)" -lt "$2" ]; do double words 1; done
   head -c "$2" words
 }
 
@@ -24,24 +15,17 @@ idle() {
 expect_quick_repairs() {
   started=$(date +%s)
   "$PROGRAM" bus capture --fold "$@" > plain
-  limit=$((10 + 4 * ($(date +%s) - started)))
-  timeout "$limit" "$PROGRAM" bus capture --fold --repair "$@" > out || {
-    echo "--repair ended with $? under a limit of $limit s, with" $(cat bus) "$@"
-    exit 1
-  }
-
+  scan_within $((10 + 4 * ($(date +%s) - started))) --fold --repair "$@"
   grep -v -e '  repair  ' -e '  ambiguous  ' -e '^repairs: ' out | cmp - plain
 }
 
 for line in '0x55555555 1000000' '0xffffffff 250000' '0x1acffc1d 10000000'; do
   set -- $line
-  write_bus "$1" 16 0x1021 0xffff
+  write_bus sync=$1
   idle "$1" "$2" > capture
   expect_quick_repairs
-  tail -n 1 out | grep -q '^repairs: 0 flipped, 0 dropped, 0 ambiguous;' || {
-    echo "with the sync word $1, the listing ends with: $(tail -n 1 out)"
-    exit 1
-  }
+  tail -n 1 out | grep -q '^repairs: 0 flipped, 0 dropped, 0 ambiguous;' ||
+    fail "with the sync word $1, the listing ends with: $(tail -n 1 out)"
 done
 
 # Prints the sync word and the rest of a frame, which is intact on the 16-bit bus if `$2` is H.
@@ -54,11 +38,11 @@ frame() {
 # syncs. With 8 bits of check field, many of these idle lines are ambiguous or are repaired.
 seed=1
 for pattern_bits in 1 2 4 8 16 32; do
-  for check in '16 0x1021 0xffff' '8 0x07 0xff'; do
+  for check in check_bits=16 'check_bits=8 check_polynomial=0x07 check_initial=0xff'; do
     for errors in 0 2; do
       seed=$(((seed * 1664525 + 1013904223) & 0xffffffff))
       word=$(((seed >> (32 - pattern_bits)) * (0xffffffff / ((1 << pattern_bits) - 1))))
-      write_bus "$word" $check
+      write_bus sync=$word $check
       idle "$word" $((12500 * pattern_bits)) > stretch
       for letter in H I H J; do
         cat stretch

@@ -2,31 +2,14 @@
 # Runs the built program, $PROGRAM, on a capture of 64 MiB, on damaged lengths of 8 MiB, on a frame
 # of 16 MiB, and at offsets that don't fit in 32 bits. It compares every row.
 set -eu
-
-# Compares the listing with standard input. No scan here needs more than a few seconds.
-expect_listing() {
-  timeout 60 "$PROGRAM" bus capture "$@" > out || { echo "the scan ended with $?"; exit 1; }
-  cmp - out || { echo "the listing ends with:"; tail -n 5 out | cut -c 1-200; exit 1; }
-}
+. "$(dirname "$0")/helpers.sh"
 
 intact_frame() { printf '\032\317\374\035\022\000\000\000\001\100\123'; }
 damaged_frame() { printf '\032\317\374\035\022\000\000\000\001\101\123'; }
 damaged_length() { printf '\032\317\374\035\022\000\200\000\001\100\123'; }
 
-double_capture() {
-  for _ in $(seq "$1"); do
-    cat capture capture > doubled
-    mv doubled capture
-  done
-}
-
-cat > bus <<'END'
-sync = 0x1acffc1d
-address_bits = 8
-length_bits = 32
-check_bits = 8
-check_polynomial = 0x01  # This CRC is the exclusive or of the bytes.
-END
+# This CRC is the exclusive or of the bytes.
+write_bus length_bits=32 check_bits=8 check_polynomial=0x01 check_initial=0
 
 # Each block of 256 bytes has an intact frame of 11, a damaged one, and silence.
 {
@@ -35,7 +18,8 @@ END
   head -c 234 /dev/zero
 } > capture
 
-double_capture 18
+double capture 18
+scan_within 60 --errors 2
 
 awk 'BEGIN {
   row = "%9s  %9s  %s\n"
@@ -48,7 +32,7 @@ awk 'BEGIN {
 
   printf "262,144 frames, 262,144 gaps, 262,144 false syncs; "
   print "unexplained bits: 513,802,240 of 536,870,912"
-}' | expect_listing --errors 2
+}' | expect_listing
 
 # One flipped bit makes each second frame claim 8 MiB, which comes to 256 GiB of payloads to check.
 {
@@ -57,7 +41,8 @@ awk 'BEGIN {
   head -c 234 /dev/zero
 } > capture
 
-double_capture 16
+double capture 16
+scan_within 60
 
 awk 'BEGIN {
   row = "%9s  %9s  %s\n"
@@ -80,6 +65,8 @@ awk 'BEGIN {
   printf '\023'
 } > capture
 
+scan_within 60
+
 {
   echo '   offset       bits  what'
   printf '        0  134217808  frame       sync errors 0, address 0x12, length 16777216, payload '
@@ -92,6 +79,7 @@ rm capture
 dd if=/dev/null of=capture bs=1048576 seek=512 2> /dev/null
 { intact_frame; damaged_frame; } >> capture
 
+scan_within 60
 expect_listing <<'END'
     offset        bits  what
          0  4294967296  gap

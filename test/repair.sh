@@ -2,23 +2,10 @@
 # Runs the built program, $PROGRAM, with --repair on 100 MB of damaged traffic, on 100 MB of noise,
 # and on a bus that idles on its sync word. Each would take many minutes if every damage were tried.
 set -eu
+. "$(dirname "$0")/helpers.sh"
 
-scan() {
-  timeout 90 "$PROGRAM" bus capture --repair > out || { echo "the scan ended with $?"; exit 1; }
-}
-
-expect_last_line() {
-  [ "$(tail -n 1 out)" = "$1" ] || { echo "the listing ends with: $(tail -n 1 out)"; exit 1; }
-}
-
-cat > bus <<'END'
-sync = 0x1acffc1d
-address_bits = 8
-length_bits = 16
-check_bits = 32
-check_polynomial = 0x4c11db7
-check_initial = 0xffffffff
-END
+crc32='check_bits=32 check_polynomial=0x4c11db7 check_initial=0xffffffff'
+write_bus length_bits=16 $crc32
 
 # Each block has an intact frame, one with a flip in its payload, one with a flip in its sync word,
 # 256 bytes of zeros that have lost a bit, and a spare bit.
@@ -31,13 +18,9 @@ END
   printf '\000\250\234\270\234'
 } > blocks
 
-for _ in $(seq 16); do
-  cat blocks blocks > doubled
-  mv doubled blocks
-done
-
+double blocks 16
 cat blocks blocks blocks blocks blocks > capture
-scan
+scan_within 90 --repair
 
 awk 'BEGIN {
   row = "%9s  %9s  %s\n"
@@ -62,16 +45,15 @@ awk 'BEGIN {
   printf "327,680 frames, 327,680 gaps, 655,360 false syncs; "
   print "unexplained bits: 768,081,920 of 802,160,640"
   print "repairs: 655,360 flipped, 327,680 dropped, 0 ambiguous; bits still unexplained: 327,680"
-}' | cmp - out
+}' | expect_listing
 
 # Noise this long has a dozen words near the sync word, and under one run in 10^7 gives a repair.
 head -c 100000000 /dev/urandom > capture
-scan
+scan_within 90 --repair
 expect_last_line 'repairs: 0 flipped, 0 dropped, 0 ambiguous; bits still unexplained: 800,000,000'
 
 # Every other bit begins a match that claims 170 bytes, and the rest are one drop from a match.
-sed 's/0x1acffc1d/0xaaaaaaaa/; s/length_bits = 16/length_bits = 8/' bus > idle
-mv idle bus
+write_bus sync=0xaaaaaaaa $crc32
 head -c 50000 /dev/zero | tr '\000' '\252' > capture
-scan
+scan_within 90 --repair
 expect_last_line 'repairs: 0 flipped, 0 dropped, 0 ambiguous; bits still unexplained: 400,000'

@@ -1,6 +1,7 @@
 #!/bin/sh
 # Tests the output and exit codes of the built program, $PROGRAM. It runs in an empty folder.
 set -eu
+. "$(dirname "$0")/helpers.sh"
 
 # Runs a command, saves what it prints in the files out and err, and checks its exit code.
 expect_exit() {
@@ -8,24 +9,15 @@ expect_exit() {
   shift
   code=0
   "$@" > out 2> err || code=$?
-  if [ "$code" != "$expected_code" ]; then
-    echo "$*: expected exit code $expected_code, but got $code: $(cat err)"
-    exit 1
-  fi
+  [ "$code" = "$expected_code" ] ||
+    fail "$*: expected exit code $expected_code, but got $code: $(cat err)"
 }
 
 expect_text() {
-  grep -qF -- "$2" "$1" || { echo "expected '$2' in $1, but got: $(cat "$1")"; exit 1; }
+  grep -qF -- "$2" "$1" || fail "expected '$2' in $1, but got: $(cat "$1")"
 }
 
-cat > bus <<'END'
-sync = 0x1acffc1d
-address_bits = 8
-length_bits = 8
-check_bits = 16
-check_polynomial = 0x1021
-check_initial = 0xffff
-END
+write_bus
 
 # The bits 101, a frame for address 0x12 with the payload "Hi", and five zeros.
 printf '\243\131\377\203\242\100\111\015\054\260\240' > capture
@@ -42,7 +34,7 @@ diff expected out
 
 cat capture | expect_exit 0 "$PROGRAM" bus -
 diff expected out
-[ ! -s err ] || { echo "a binary capture got: $(cat err)"; exit 1; }
+[ ! -s err ] || fail "a binary capture got: $(cat err)"
 
 echo 0101 > text
 expect_exit 0 "$PROGRAM" bus text
