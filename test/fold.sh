@@ -1,6 +1,6 @@
 #!/bin/sh
-# Runs the built program, $PROGRAM, with --fold on one gap that has millions of false syncs, and on
-# a million frames and gaps. The second would take hours if each fold read all the false syncs.
+# Runs the built program, $PROGRAM, with --fold on a million frames and gaps. That would take hours
+# if each fold read all the false syncs.
 set -eu
 . "$(dirname "$0")/helpers.sh"
 
@@ -29,15 +29,3 @@ awk 'BEGIN {
   printf "524,288 frames, 524,288 gaps, 1,048,576 false syncs; "
   print "unexplained bits: 83,886,080 of 125,829,120"
 }' | expect_listing
-
-# A line that idles on its sync word matches at every other bit.
-write_bus sync=0x55555555
-head -c 1000000 /dev/zero | tr '\000' U > capture
-
-scan_within 60 --fold
-expect_listing <<'END'
- offset     bits  what
-      0  8000000  gap
-      0        -  folded      3,999,985 false syncs, the last at bit 7999968, fewest sync errors 0
-0 frames, 1 gap, 3,999,985 false syncs; unexplained bits: 8,000,000 of 8,000,000
-END

@@ -12,6 +12,9 @@ write_bus() {
     check_bits=16 check_polynomial=0x1021 check_initial=0xffff | awk -F = '!seen[$1]++' > bus
 }
 
+# The settings for a wider check field.
+crc32='check_bits=32 check_polynomial=0x4c11db7 check_initial=0xffffffff'
+
 # Takes a file, and how many times to double it.
 double() {
   for _ in $(seq "$2"); do
