@@ -6,9 +6,11 @@ import ./damage { Damage, agree, agree_apart, differ_only_at, fields_agree, fiel
 
 // A CRC as the catalogs give it. The polynomial leaves out its highest term.
 pub data Crc { width: Width, polynomial: u32, initial: u32 = 0, final_xor: u32 = 0 }
-  where fits(polynomial, width), fits(initial, width), fits(final_xor, width)
+  where is_within_width(polynomial, width),
+    is_within_width(initial, width),
+    is_within_width(final_xor, width)
 
-pub fn fits(value: u32, width: Width) -> Bool { u64(value) >> width == 0 }
+pub fn is_within_width(value: u32, width: Width) -> Bool { u64(value) >> width == 0 }
 
 // The register is kept in the top bits of a u32, so that every width is shifted in the same way.
 inline fn Crc.at_top(self, value: u32) -> u32 { value <<% (32 - @width) }

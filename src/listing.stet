@@ -29,7 +29,7 @@ pub fn print(
   bus: Bus,
 ) {
   proved require tile(timeline.spans, capture.size) and in_order(timeline.false_syncs)
-  proved require every rejected in timeline.false_syncs { rejected.fits(capture) }
+  proved require every rejected in timeline.false_syncs { rejected.has_room_in(capture) }
   proved require if repairs is some(findings) { are_apart(findings) }
   claim io.printed() == text_of(timeline, repairs, is_folding, capture, bus)
 
@@ -176,10 +176,10 @@ fn print_false_sync(
   capture: Capture,
   bus: Bus,
 ) {
-  proved require rejected.fits(capture)
+  proved require rejected.has_room_in(capture)
   proved require if folded is some(shared) { shared.sums_up(members) }
   proved require members.has(rejected) == (folded is not none and fold.takes(rejected))
-  claim io.printed() == line_for(rejected, members, width, capture, bus)
+  claim io.printed() == printed_for(rejected, members, width, capture, bus)
 
   if folded is some(shared) and fold.takes(rejected) {
     if rejected.start == shared.first { Stdout.write(folded_row(shared, width)) }
@@ -189,7 +189,7 @@ fn print_false_sync(
 }
 
 // What's printed when a false sync's turn comes.
-spec fn line_for(
+spec fn printed_for(
   rejected: FalseSync,
   members: [FalseSync],
   width: Int,
@@ -243,7 +243,7 @@ fn span_row(span: Span, width: Size, capture: Capture, bus: Bus) -> Text {
 }
 
 fn false_sync_row(rejected: FalseSync, width: Size, capture: Capture, bus: Bus) -> Text {
-  proved require rejected.fits(capture)
+  proved require rejected.has_room_in(capture)
   claim result == false_sync_line(rejected, width, capture, bus)
 
   why = describe_reason(rejected, capture, bus)
@@ -306,7 +306,7 @@ fn with_payload(take words: Text, start: Size, count: u32, capture: Capture, bus
 }
 
 fn describe_reason(rejected: FalseSync, capture: Capture, bus: Bus) -> Text {
-  proved require rejected.fits(capture)
+  proved require rejected.has_room_in(capture)
   claim result == reason_words(rejected, capture, bus)
 
   check_bits = bus.checker.crc.width

@@ -1,5 +1,5 @@
-// A slow model of --repair, from the ticket's words. At each offset of each gap, it undoes every
-// possible damage in the capture's digits, and asks whether a frame is then there.
+// A slow model of --repair, from the rules under Repairs in README.md. At each offset of each gap,
+// it undoes every possible damage in the capture's digits, and asks whether a frame is then there.
 import sim
 import ./bus { Bus }
 import ./capture { from_text }

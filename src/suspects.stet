@@ -40,12 +40,27 @@ pub fn next_start(
   gap_end
 }
 
-// A drop leaves the bits before it in step with the sync word, and those after it one bit early. So
-// no bit that's wrong in step comes before the last one that's wrong a bit early.
+// Whether the word is a sync match, or is one flip or one drop from the sync word.
+//
+// A drop leaves the sync word's bits before it in step, and those after it one place early. So a
+// drop explains the word if no bit that's wrong in step comes before the last that's wrong a place
+// early.
 pub inline fn is_near(word: u32, sync_word: u32, max_errors: Errors) -> Bool {
-  in_step = word ^ sync_word
-  early = ((word >> 1) ^ sync_word) | 1 << 31
-  (in_step.count_ones() <= max(max_errors, 1)) | (in_step >> 1 < early & (0 -% early))
+  wrong_in_step = word ^ sync_word
+
+  // The sync word's first bit, which is the highest, has no earlier place. So it counts as wrong,
+  // and there's always a last wrong bit.
+  wrong_early = ((word >> 1) ^ sync_word) | 1 << 31
+
+  // A number and its negative have just one set bit in common, which is their lowest.
+  last_wrong_early = wrong_early & (0 -% wrong_early)
+
+  // If no higher bit is wrong in step, that mask is less than twice this bit. Doubling could
+  // overflow, so the mask is halved.
+  is_one_drop_away = wrong_in_step >> 1 < last_wrong_early
+
+  // This runs at every offset of every gap, and `|` needs no branch, as `or` would.
+  (wrong_in_step.count_ones() <= max(max_errors, 1)) | is_one_drop_away
 }
 
 pub spec fn are_effects_on(effects: [u32], bus: Bus) -> Bool {

@@ -84,7 +84,7 @@ pub spec fn FalseSync.is_justified(
 }
 
 // A displaced frame's payload is no longer than what's left of the capture.
-pub spec fn FalseSync.fits(self, capture: Capture) -> Bool {
+pub spec fn FalseSync.has_room_in(self, capture: Capture) -> Bool {
   if @reason is :overlaps(_, length) { @start + 8 * length <= capture.size }
 }
 
@@ -131,7 +131,7 @@ pub fn resync(capture: Capture, bus: Bus, max_errors: Errors) -> Timeline {
   }
 
   claim in_order(result.false_syncs)
-  claim every rejected in result.false_syncs { rejected.fits(capture) }
+  claim every rejected in result.false_syncs { rejected.has_room_in(capture) }
 
   // The harm: a match is never shown as both a frame and a false sync.
   claim every rejected in result.false_syncs { not has_frame_at(result.spans, rejected.start) }
