@@ -2,7 +2,7 @@
 part check_index, check_mended, proofs/check, proofs/check_mended
 
 import ./capture { Capture, Position, Width }
-import ./damage { Damage, agree, agree_apart, differ_only_at, fields_agree, fields_differ_by_a_bit }
+import ./damage { Damage, agree, differ_only_at, fields_agree, fields_differ_by_a_bit }
 
 // A CRC as the catalogs give it. The polynomial leaves out its highest term.
 pub data Crc { width: Width, polynomial: u32, initial: u32 = 0, final_xor: u32 = 0 }

@@ -4,7 +4,7 @@ part proofs/idle
 import ./bus { Bus }
 import ./capture { Capture }
 import ./check
-import ./damage { Damage, agree_apart, fields_agree_apart }
+import ./damage { Damage, fields_agree }
 import ./fit { Site, max_repair_length }
 import ./sync { sync_bits }
 

@@ -65,15 +65,16 @@ proof fn runs_agree(
   a: Damage,
   b: Damage,
   start: Position,
-  end: Int,
+  end: Position,
   polynomial: u32,
+  distance: Int,
 ) {
-  require agree(capture, a, b, start, end)
+  require start <= end, end + distance <= 1 << 60, agree(capture, a, b, start, end, distance)
   claim after_mended(register, capture, a, start, end, polynomial)
-    == after_mended(register, capture, b, start, end, polynomial)
+    == after_mended(register, capture, b, start + distance, end + distance, polynomial)
 
   if start < end {
-    runs_agree(register, capture, a, b, start, end - 1, polynomial)
+    runs_agree(register, capture, a, b, start, end - 1, polynomial, distance)
   }
 }
 
@@ -101,7 +102,7 @@ proof fn runs_differ_by_a_flip(
   first = after_mended(register, capture, a, start, end - 1, polynomial)
   second = after_mended(register, capture, b, start, end - 1, polynomial)
   if odd == end - 1 {
-    runs_agree(register, capture, a, b, start, end - 1, polynomial)
+    runs_agree(register, capture, a, b, start, end - 1, polynomial, distance: 0)
     bits_differ_by_the_polynomial(first, polynomial)
   } else {
     runs_differ_by_a_flip(register, capture, a, b, start, end - 1, odd, polynomial)
@@ -115,56 +116,15 @@ pub proof fn crcs_agree(
   a: Damage,
   b: Damage,
   start: Position,
-  end: Int,
-) {
-  require agree(capture, a, b, start, end)
-  claim crc.of_mended(capture, a, start, end) == crc.of_mended(capture, b, start, end)
-
-  runs_agree(crc.at_top(crc.initial), capture, a, b, start, end, crc.at_top(crc.polynomial))
-}
-
-proof fn runs_agree_apart(
-  register: u32,
-  capture: Capture,
-  a: Damage,
-  b: Damage,
-  start: Position,
-  end: Position,
-  distance: Int,
-  polynomial: u32,
-) {
-  require start <= end, end + distance <= 1 << 60, agree_apart(capture, a, b, start, end, distance)
-  claim after_mended(register, capture, a, start, end, polynomial)
-    == after_mended(register, capture, b, start + distance, end + distance, polynomial)
-
-  if start < end {
-    runs_agree_apart(register, capture, a, b, start, end - 1, distance, polynomial)
-  }
-}
-
-pub proof fn crcs_agree_apart(
-  crc: Crc,
-  capture: Capture,
-  a: Damage,
-  b: Damage,
-  start: Position,
   end: Position,
   distance: Int,
 ) {
-  require start <= end, end + distance <= 1 << 60, agree_apart(capture, a, b, start, end, distance)
+  require start <= end, end + distance <= 1 << 60, agree(capture, a, b, start, end, distance)
   claim crc.of_mended(capture, a, start, end)
     == crc.of_mended(capture, b, start + distance, end + distance)
 
-  runs_agree_apart(
-    crc.at_top(crc.initial),
-    capture,
-    a,
-    b,
-    start,
-    end,
-    distance,
-    crc.at_top(crc.polynomial),
-  )
+  (initial, polynomial) = (crc.at_top(crc.initial), crc.at_top(crc.polynomial))
+  runs_agree(initial, capture, a, b, start, end, polynomial, distance)
 }
 
 pub proof fn mismatches_agree(
@@ -175,11 +135,11 @@ pub proof fn mismatches_agree(
   start: Position,
   end: Position,
 ) {
-  require start <= end, agree(capture, a, b, start, end + crc.width)
+  require start <= end, agree(capture, a, b, start, end + crc.width, distance: 0)
   claim crc.mismatch_of(capture, a, start, end) == crc.mismatch_of(capture, b, start, end)
 
-  crcs_agree(crc, capture, a, b, start, end)
-  fields_agree(capture, a, b, end, crc.width)
+  crcs_agree(crc, capture, a, b, start, end, distance: 0)
+  fields_agree(capture, a, b, end, crc.width, distance: 0)
 }
 
 proof fn differences_add_up(crc: Crc, a: u32, b: u32, a_field: u32, b_field: u32) {
@@ -217,9 +177,9 @@ pub proof fn mismatches_differ_by_a_flip(
 
   if odd < end {
     runs_differ_by_a_flip(initial, capture, a, b, start, end, odd, polynomial)
-    fields_agree(capture, a, b, end, crc.width)
+    fields_agree(capture, a, b, end, crc.width, distance: 0)
   } else {
-    runs_agree(initial, capture, a, b, start, end, polynomial)
+    runs_agree(initial, capture, a, b, start, end, polynomial, distance: 0)
     fields_differ_by_a_bit(capture, a, b, end, crc.width, odd)
   }
 }

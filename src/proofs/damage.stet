@@ -14,12 +14,21 @@ pub proof fn field_is_restored(
   same_field_bits(damage.mended_field(capture, at, width), sent.field(at, width), width)
 }
 
-// Undoing either damage gives the same bits from `start` up to `end`.
-pub spec fn agree(capture: Capture, a: Damage, b: Damage, start: Int, end: Int) -> Bool {
-  every at in max(start, 0)..end { a.mended_bit(capture, at) == b.mended_bit(capture, at) }
+// Undoing `b` gives, `distance` bits on, the bits that undoing `a` gives from `start` up to `end`.
+pub spec fn agree(
+  capture: Capture,
+  a: Damage,
+  b: Damage,
+  start: Int,
+  end: Int,
+  distance: Int,
+) -> Bool {
+  start >= 0 and start + distance >= 0 and every at in start..end {
+    a.mended_bit(capture, at) == b.mended_bit(capture, at + distance)
+  }
 }
 
-// They give the same bits there, apart from the one at `odd`.
+// Undoing either damage gives the same bits from `start` up to `end`, apart from the one at `odd`.
 pub spec fn differ_only_at(
   capture: Capture,
   a: Damage,
@@ -33,11 +42,22 @@ pub spec fn differ_only_at(
   }
 }
 
-pub proof fn fields_agree(capture: Capture, a: Damage, b: Damage, at: Position, width: Width) {
-  require agree(capture, a, b, at, at + width)
-  claim a.mended_field(capture, at, width) == b.mended_field(capture, at, width)
+pub proof fn fields_agree(
+  capture: Capture,
+  a: Damage,
+  b: Damage,
+  at: Position,
+  width: Width,
+  distance: Int,
+) {
+  require at + distance <= 1 << 60, agree(capture, a, b, at, at + width, distance)
+  claim a.mended_field(capture, at, width) == b.mended_field(capture, at + distance, width)
 
-  same_field_bits(a.mended_field(capture, at, width), b.mended_field(capture, at, width), width)
+  same_field_bits(
+    a.mended_field(capture, at, width),
+    b.mended_field(capture, at + distance, width),
+    width,
+  )
 }
 
 pub proof fn fields_differ_by_a_bit(
@@ -69,36 +89,4 @@ proof fn one_field_bit(a: u32, b: u32, width: Width, odd: Int) {
   claim a ^ b == u32(1) << (width - 1 - odd)
 
   same_field_bits(a ^ b, u32(1) << (width - 1 - odd), width)
-}
-
-// Undoing `b` gives, `distance` bits on, the bits that undoing `a` gives from `start` up to `end`.
-pub spec fn agree_apart(
-  capture: Capture,
-  a: Damage,
-  b: Damage,
-  start: Int,
-  end: Int,
-  distance: Int,
-) -> Bool {
-  start >= 0 and start + distance >= 0 and every at in start..end {
-    a.mended_bit(capture, at) == b.mended_bit(capture, at + distance)
-  }
-}
-
-pub proof fn fields_agree_apart(
-  capture: Capture,
-  a: Damage,
-  b: Damage,
-  at: Position,
-  width: Width,
-  distance: Int,
-) {
-  require at + distance <= 1 << 60, agree_apart(capture, a, b, at, at + width, distance)
-  claim a.mended_field(capture, at, width) == b.mended_field(capture, at + distance, width)
-
-  same_field_bits(
-    a.mended_field(capture, at, width),
-    b.mended_field(capture, at + distance, width),
-    width,
-  )
 }

@@ -29,23 +29,16 @@ pub proof fn a_fit_is_echoed(site: Site, echo: Site, damage: Damage) {
     other.mended_field(site.capture, echo.byte_start(index), 8)
       == damage.mended_field(site.capture, site.byte_start(index), 8)
   } by {
-    fields_agree_apart(
-      site.capture,
-      damage,
-      other,
-      site.byte_start(index),
-      8,
-      echo.start - site.start,
-    )
+    fields_agree(site.capture, damage, other, site.byte_start(index), 8, echo.start - site.start)
   }
 
   (capture, bus, distance) = (site.capture, site.bus, echo.start - site.start)
   check_start = site.byte_start(site.length_after(damage))
-  fields_agree_apart(capture, damage, other, site.start, 32, distance)
-  fields_agree_apart(capture, damage, other, site.header_start(), bus.address_bits, distance)
-  fields_agree_apart(capture, damage, other, site.length_start(), bus.length_bits, distance)
-  fields_agree_apart(capture, damage, other, check_start, bus.checker.crc.width, distance)
-  check.crcs_agree_apart(
+  fields_agree(capture, damage, other, site.start, 32, distance)
+  fields_agree(capture, damage, other, site.header_start(), bus.address_bits, distance)
+  fields_agree(capture, damage, other, site.length_start(), bus.length_bits, distance)
+  fields_agree(capture, damage, other, check_start, bus.checker.crc.width, distance)
+  check.crcs_agree(
     bus.checker.crc,
     capture,
     damage,

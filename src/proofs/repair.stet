@@ -25,16 +25,24 @@ proof fn a_drop_moves_back(site: Site, drop: Damage, earlier: Damage) {
   (capture, bus) = (site.capture, site.bus)
   check_start = site.byte_start(site.length_after(drop))
 
-  fields_agree(capture, drop, earlier, site.start, 32)
-  fields_agree(capture, drop, earlier, site.header_start(), bus.address_bits)
-  fields_agree(capture, drop, earlier, site.length_start(), bus.length_bits)
-  fields_agree(capture, drop, earlier, check_start, bus.checker.crc.width)
-  check.crcs_agree(bus.checker.crc, capture, drop, earlier, site.header_start(), check_start)
+  fields_agree(capture, drop, earlier, site.start, 32, distance: 0)
+  fields_agree(capture, drop, earlier, site.header_start(), bus.address_bits, distance: 0)
+  fields_agree(capture, drop, earlier, site.length_start(), bus.length_bits, distance: 0)
+  fields_agree(capture, drop, earlier, check_start, bus.checker.crc.width, distance: 0)
+  check.crcs_agree(
+    bus.checker.crc,
+    capture,
+    drop,
+    earlier,
+    site.header_start(),
+    check_start,
+    distance: 0,
+  )
   prove every index in 0..site.length_after(drop) {
     drop.mended_field(capture, site.byte_start(index), 8)
       == earlier.mended_field(capture, site.byte_start(index), 8)
   } by {
-    fields_agree(capture, drop, earlier, site.byte_start(index), 8)
+    fields_agree(capture, drop, earlier, site.byte_start(index), 8, distance: 0)
   }
 }
 

@@ -54,7 +54,7 @@ proof fn a_fitting_flip_cancels(site: Site, at: Position) {
 
   (crc, harmless, flip) = (site.bus.checker.crc, flip_at(site.start), flip_at(at))
   check_start = site.byte_start(site.length_after(flip))
-  fields_agree(site.capture, harmless, flip, site.length_start(), site.bus.length_bits)
+  fields_agree(site.capture, harmless, flip, site.length_start(), site.bus.length_bits, distance: 0)
   mismatches_differ_by_a_flip(
     crc,
     site.capture,
@@ -90,6 +90,7 @@ proof fn a_fitting_drop_verifies(site: Site, from: Position, at: Position) {
     drop,
     site.length_start(),
     site.bus.length_bits,
+    distance: 0,
   )
   only_itself_cancels(
     crc.of_mended(site.capture, drop, site.header_start(), check_start),
