@@ -47,6 +47,7 @@ pub fn next_start(
 // early.
 pub inline fn is_near(word: u32, sync_word: u32, max_errors: Errors) -> Bool {
   wrong_in_step = word ^ sync_word
+  is_match_or_flip = wrong_in_step.count_ones() <= max(max_errors, 1)
 
   // The sync word's first bit, which is the highest, has no earlier place. So it counts as wrong,
   // and there's always a last wrong bit.
@@ -60,7 +61,7 @@ pub inline fn is_near(word: u32, sync_word: u32, max_errors: Errors) -> Bool {
   is_one_drop_away = wrong_in_step >> 1 < last_wrong_early
 
   // This runs at every offset of every gap, and `|` needs no branch, as `or` would.
-  (wrong_in_step.count_ones() <= max(max_errors, 1)) | is_one_drop_away
+  is_match_or_flip | is_one_drop_away
 }
 
 pub spec fn are_effects_on(effects: [u32], bus: Bus) -> Bool {
