@@ -143,9 +143,10 @@ pub fn print(
     proof findings_are_a_slice(findings, span, first_shown, shown)
   }
 
-  Stdout.write(totals(timeline, capture))
+  counts = count_spans(timeline.spans, capture)
+  Stdout.write(totals(counts, timeline, capture))
   if repairs is not none {
-    Stdout.write(repair_totals(timeline.spans, findings, capture))
+    Stdout.write(repair_totals(counts.gap_bits, timeline, findings, capture))
   }
 }
 
@@ -281,8 +282,7 @@ fn describe_repair(repair: Repair, bus: Bus) -> Text {
   }
 
   header = describe_header(repair.address, u32(repair.payload.size), bus)
-  words = "sync errors {repair.sync_errors}, {damage}: {header}"
-  if repair.payload.is_empty() { words } else { "{words}, payload {codec.hex(repair.payload)}" }
+  with_payload("sync errors {repair.sync_errors}, {damage}: {header}", repair.payload)
 }
 
 fn describe_frame(found: Frame, capture: Capture, bus: Bus) -> Text {
@@ -290,19 +290,16 @@ fn describe_frame(found: Frame, capture: Capture, bus: Bus) -> Text {
   claim result == frame_words(found, capture, bus)
 
   header = "sync errors {found.sync_errors}, {describe_header(found.address, found.length, bus)}"
-  with_payload(header, found.start, found.length, capture, bus)
+  with_payload(header, payload_at(capture, bus, found.start, found.length))
 }
 
 fn describe_header(address: u32, length: u32, bus: Bus) -> Text {
   "address {hex(address, bus.address_bits)}, length {length}"
 }
 
-// Follows the words with the first `count` bytes of the payload of the frame at `start`.
-fn with_payload(take words: Text, start: Size, count: u32, capture: Capture, bus: Bus) -> Text {
-  require start + 8 * Int(count) <= capture.size
-
-  if count == 0 { return words }
-  "{words}, payload {codec.hex(payload_at(capture, bus, start, count))}"
+fn with_payload(take words: Text, payload: [u8]) -> Text {
+  if not payload.is_empty() { words.add(", payload {codec.hex(payload)}") }
+  words
 }
 
 fn describe_reason(rejected: FalseSync, capture: Capture, bus: Bus) -> Text {
@@ -318,7 +315,8 @@ fn describe_reason(rejected: FalseSync, capture: Capture, bus: Bus) -> Text {
       "check field is {hex(recorded, check_bits)} but should be {hex(computed, check_bits)}"
     :overlaps(address, length) => {
       header = "verifies but overlaps the frame above: {describe_header(address, length, bus)}"
-      words = with_payload(header, rejected.start, min(length, max_displaced_bytes), capture, bus)
+      shown = payload_at(capture, bus, rejected.start, min(length, max_displaced_bytes))
+      words = with_payload(header, shown)
       if length > max_displaced_bytes { words + "..." } else { words }
     }
   }
@@ -333,47 +331,57 @@ fn hex(value: u32, width: Width) -> Text {
   "0x{u64(value).hex(width.ceil_div(4))}"
 }
 
-fn totals(timeline: Timeline, capture: Capture) -> Text {
-  proved require tile(timeline.spans, capture.size)
-  claim result == totals_line(timeline, capture)
+data SpanCounts { frames: Size, gaps: Size, gap_bits: Size }
 
-  var frame_count = 0, gap_count = 0, gap_bits = 0
-  for index, span in timeline.spans {
-    spec covered = if index == 0 { 0 } else { timeline.spans[index - 1].end() }
+spec fn SpanCounts.are_of(self, spans: [Span], size: Int) -> Bool {
+  @frames == spans.count(span => span is :frame(_))
+    and @gaps == spans.count(span => span is :gap(_, _))
+    and @gap_bits + bits_in_frames(spans) == size
+}
 
-    invariant 0 <= gap_bits <= covered
-      and gap_bits + bits_in_frames(timeline.spans[..index]) == covered
+fn count_spans(spans: [Span], capture: Capture) -> SpanCounts {
+  proved require tile(spans, capture.size)
+  claim result.are_of(spans, capture.size)
+
+  var counts = SpanCounts { frames: 0, gaps: 0, gap_bits: 0 }
+  for index, span in spans {
+    spec covered = if index == 0 { 0 } else { spans[index - 1].end() }
+
+    invariant counts.gap_bits <= covered and counts.are_of(spans[..index], covered)
 
     match span {
-      :frame(_) => frame_count += 1
+      :frame(_) => counts.frames += 1
       :gap(start, end) => {
-        gap_count += 1
-        gap_bits += end - start
+        counts.gaps += 1
+        counts.gap_bits += end - start
       }
     }
   }
 
-  frames = frame_count.with_noun("frame", "frames")
-  gaps = gap_count.with_noun("gap", "gaps")
+  counts
+}
+
+fn totals(counts: SpanCounts, timeline: Timeline, capture: Capture) -> Text {
+  proved require counts.are_of(timeline.spans, capture.size)
+  claim result == totals_line(timeline, capture)
+
+  frames = counts.frames.with_noun("frame", "frames")
+  gaps = counts.gaps.with_noun("gap", "gaps")
   false_syncs = timeline.false_syncs.size.with_noun("false sync", "false syncs")
-  unexplained = "{gap_bits.with_commas()} of {capture.size.with_commas()}"
+  unexplained = "{counts.gap_bits.with_commas()} of {capture.size.with_commas()}"
   "{frames}, {gaps}, {false_syncs}; unexplained bits: {unexplained}\n"
 }
 
-fn repair_totals(spans: [Span], findings: [Finding], capture: Capture) -> Text {
-  proved require tile(spans, capture.size) and are_apart(findings)
-  claim result == repair_totals_line(spans, findings, capture)
+fn repair_totals(
+  gap_bits: Size,
+  timeline: Timeline,
+  findings: [Finding],
+  capture: Capture,
+) -> Text {
+  proved require gap_bits + bits_in_frames(timeline.spans) == capture.size and are_apart(findings)
+  claim result == repair_totals_line(timeline.spans, findings, capture)
 
-  var flipped = 0, dropped = 0, ambiguous = 0, bits_left = 0
-  for index, span in spans {
-    spec covered = if index == 0 { 0 } else { spans[index - 1].end() }
-
-    invariant 0 <= bits_left <= covered and bits_left + bits_in_frames(spans[..index]) == covered
-
-    if span is :gap(start, end) { bits_left += end - start }
-  }
-
-  spec gap_bits = bits_left
+  var flipped = 0, dropped = 0, ambiguous = 0, bits_left = Int(gap_bits)
   for index, finding in findings {
     spec taken = if index == 0 { 0 } else { findings[index - 1].end() }
 
