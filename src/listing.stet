@@ -39,18 +39,11 @@ pub fn print(
   findings = repairs else []
   var listed: Size = 0, shown: Size = 0
   for index, span in timeline.spans {
-    // The false syncs that have been listed are just those in the spans before this one.
-    invariant listed <= timeline.false_syncs.size
-    invariant every at, rejected in timeline.false_syncs {
-      (at < listed) == (index > 0 and rejected.start < timeline.spans[index - 1].end())
-    }
+    // What has been printed of each list is just what starts in the spans before this one.
+    spec covered = if index == 0 { 0 } else { timeline.spans[index - 1].end() }
 
-    // So are the findings.
-    invariant shown <= findings.size
-    invariant every at, finding in findings {
-      (at < shown) == (index > 0 and finding.start() < timeline.spans[index - 1].end())
-    }
-
+    invariant splits_at(timeline.false_syncs, rejected => rejected.start, listed, covered)
+    invariant splits_at(findings, finding => finding.start(), shown, covered)
     invariant io.printed()
       == heading(capture) + sections(
         timeline.spans[..index],
@@ -61,86 +54,11 @@ pub fn print(
         bus,
       )
 
-    Stdout.write(span_row(span, width, capture, bus))
-    folded = if is_folding { fold_under(span, timeline.false_syncs, listed) } else { none }
-    spec members = folded_together(starting_in(span, timeline.false_syncs), is_folding)
-    prove if folded is some(shared) { shared.sums_up(members) } else { members.is_empty() }
-    spec first = listed
-    spec first_shown = shown
-
-    // So far, the section is just the span's own row.
-    prove section(
-      span,
-      timeline.false_syncs[first..listed],
-      findings[first_shown..shown],
-      members,
-      capture,
-      bus,
-    ) == span_line(span, width, capture, bus)
-
-    loop {
-      invariant first <= listed <= timeline.false_syncs.size
-      invariant every at in first..listed { span.covers(timeline.false_syncs[at].start) }
-      invariant first_shown <= shown <= findings.size
-      invariant every at in first_shown..shown { span.covers(findings[at].start()) }
-
-      // Neither list has got ahead of the other.
-      invariant if first < listed and shown < findings.size {
-        timeline.false_syncs[listed - 1].start <= findings[shown].start()
-      }
-
-      invariant if first_shown < shown and listed < timeline.false_syncs.size {
-        findings[shown - 1].start() < timeline.false_syncs[listed].start
-      }
-
-      invariant io.printed()
-        == heading(capture)
-          + sections(
-            timeline.spans[..index],
-            timeline.false_syncs,
-            findings,
-            is_folding,
-            capture,
-            bus,
-          )
-          + section(
-            span,
-            timeline.false_syncs[first..listed],
-            findings[first_shown..shown],
-            members,
-            capture,
-            bus,
-          )
-
-      spec inside = timeline.false_syncs[first..listed]
-      spec found = findings[first_shown..shown]
-      next_finding = findings.get(shown)?.start() else capture.size
-      if timeline.false_syncs.get(listed) is some(rejected)
-          and rejected.start < span.end()
-          and rejected.start <= next_finding {
-        prove starting_in(span, timeline.false_syncs).has(rejected)
-        prove members.has(rejected) == (folded is not none and fold.takes(rejected))
-
-        // The span's rows grow by just what's printed here.
-        prove timeline.false_syncs[first..listed + 1] == inside + [rejected]
-        prove with_fold(merged(inside + [rejected], found), members)
-          == with_fold(merged(inside, found), members) + in_place_of(:false_sync(rejected), members)
-        print_false_sync(rejected, folded, proof_only(members), width, capture, bus)
-        listed += 1
-      } else if next_finding < span.end() {
-        // The same goes for a finding.
-        prove findings[first_shown..shown + 1] == found + [findings[shown]]
-        prove with_fold(merged(inside, found + [findings[shown]]), members)
-          == with_fold(merged(inside, found), members) + [Entry.finding(findings[shown])]
-        Stdout.write(finding_row(findings[shown], width, bus))
-        shown += 1
-      } else {
-        break
-      }
-    }
-
-    proof filter_is_a_slice(timeline.false_syncs, span, first, listed)
-    proof findings_are_a_slice(findings, span, first_shown, shown)
+    inside = run_in(span, timeline.false_syncs, listed, rejected => rejected.start)
+    found = run_in(span, findings, shown, finding => finding.start())
+    print_section(span, inside, found, is_folding, width, capture, bus)
+    listed += inside.size
+    shown += found.size
   }
 
   counts = count_spans(timeline.spans, capture)
@@ -150,22 +68,65 @@ pub fn print(
   }
 }
 
-// The span's false syncs begin at the index `first`.
-fn fold_under(span: Span, false_syncs: [FalseSync], first: Size) -> Fold? {
-  require first <= false_syncs.size
-  proved require in_order(false_syncs)
-  proved require every at, rejected in false_syncs {
-    (at < first) == (rejected.start < span.start())
+// Returns the items that start in the span. The list is in order of offset, so they're one run of
+// it, which begins at the index `first`.
+inline fn run_in<T>(span: Span, items: [T], first: Size, start_of: fn(T) -> Size) -> [T] {
+  require first <= items.size
+  proved require span.start() < span.end() and splits_at(items, start_of, first, span.start())
+  proved require every j in 0..items.size {
+    every i in 0..j { start_of(items[i]) < start_of(items[j]) }
   }
 
-  spec members = foldable(starting_in(span, false_syncs))
-  claim (result is not none) == (members.size >= 2)
-  claim if result is some(folded) { folded.sums_up(members) }
+  claim result == items.filter(item => span.covers(start_of(item)))
+  claim splits_at(items, start_of, first + result.size, span.end())
+  claim result == items[first..first + result.size]
 
-  rest = false_syncs[first..]
-  count = rest.find_where(rejected => rejected.start >= span.end()) else rest.size
-  proof filter_is_a_slice(false_syncs, span, first, first + count)
-  fold.of(rest[..count])
+  rest = items[first..]
+  count = rest.find_where(item => start_of(item) >= span.end()) else rest.size
+  proof filter_is_a_slice(items, item => span.covers(start_of(item)), first, first + count)
+  rest[..count]
+}
+
+// Prints the span's own row, and then its false syncs and its findings in one order of offset.
+inline fn print_section(
+  span: Span,
+  inside: [FalseSync],
+  found: [Finding],
+  is_folding: Bool,
+  width: Size,
+  capture: Capture,
+  bus: Bus,
+) {
+  proved require span.end() <= capture.size and width == width_for(capture)
+  proved require in_order(inside) and are_apart(found)
+  proved require every rejected in inside { rejected.has_room_in(capture) }
+
+  spec members = folded_together(inside, is_folding)
+  claim io.printed() == section(span, inside, found, members, capture, bus)
+
+  Stdout.write(span_row(span, width, capture, bus))
+  folded = if is_folding { fold.of(inside) } else { none }
+  var listed: Size = 0, shown: Size = 0
+  while listed < inside.size or shown < found.size {
+    invariant are_in_step(inside, listed, found, shown)
+    invariant io.printed() == section(span, inside[..listed], found[..shown], members, capture, bus)
+
+    if is_false_sync_next(inside[listed..], found[shown..]) {
+      proof a_false_sync_adds_its_row(inside, listed, found[..shown], members)
+      print_false_sync(inside[listed], folded, proof_only(members), width, capture, bus)
+      listed += 1
+    } else {
+      proof a_finding_adds_its_row(inside[..listed], found, shown, members)
+      Stdout.write(finding_row(found[shown], width, bus))
+      shown += 1
+    }
+  }
+}
+
+// At the same offset, a false sync comes before a finding.
+inline fn is_false_sync_next(false_syncs: [FalseSync], findings: [Finding]) -> Bool {
+  rejected = false_syncs.first() else return false
+  findings.is_empty() or rejected.start <= findings[0].start()
 }
 
 // A false sync that's folded has no row, unless it's the first, which has the one that they share.
@@ -186,42 +147,6 @@ fn print_false_sync(
     if rejected.start == shared.first { Stdout.write(folded_row(shared, width)) }
   } else {
     Stdout.write(false_sync_row(rejected, width, capture, bus))
-  }
-}
-
-// What's printed when a false sync's turn comes.
-spec fn printed_for(
-  rejected: FalseSync,
-  members: [FalseSync],
-  width: Int,
-  capture: Capture,
-  bus: Bus,
-) -> [u8] {
-  if not members.has(rejected) { return false_sync_line(rejected, width, capture, bus) }
-  if rejected.start == members[0].start { folded_line(members, width) } else { [] }
-}
-
-// The run of false syncs that the loop takes for a span is all of those that start in it.
-proof fn filter_is_a_slice(false_syncs: [FalseSync], span: Span, first: Int, end: Int) {
-  require 0 <= first <= end <= false_syncs.size
-  require every at, rejected in false_syncs { span.covers(rejected.start) == (first <= at < end) }
-  claim starting_in(span, false_syncs) == false_syncs[first..end]
-
-  last = false_syncs.size - 1
-  if last >= 0 {
-    filter_is_a_slice(false_syncs[..last], span, min(first, last), min(end, last))
-  }
-}
-
-// The same goes for its findings.
-proof fn findings_are_a_slice(findings: [Finding], span: Span, first: Int, end: Int) {
-  require 0 <= first <= end <= findings.size
-  require every at, finding in findings { span.covers(finding.start()) == (first <= at < end) }
-  claim found_in(span, findings) == findings[first..end]
-
-  last = findings.size - 1
-  if last >= 0 {
-    findings_are_a_slice(findings[..last], span, min(first, last), min(end, last))
   }
 }
 

@@ -1,5 +1,68 @@
-// What folding does to the rows under a frame or a gap, as listing_format.stet describes them.
+// Why printing a row at a time gives the text that listing_format.stet describes, and what folding
+// does to the rows under a frame or a gap.
 part of listing
+
+// The first `count` items start before the offset, and the rest don't.
+spec fn splits_at<T: Exact>(items: [T], start_of: fn(T) -> Size, count: Int, offset: Int) -> Bool {
+  0 <= count <= items.size and every at, item in items { (at < count) == (start_of(item) < offset) }
+}
+
+// A filter that keeps one run of items gives that slice.
+proof fn filter_is_a_slice<T: Exact>(items: [T], keeps: fn(T) -> Bool, first: Int, end: Int) {
+  require 0 <= first <= end <= items.size
+  require every at, item in items { keeps(item) == (first <= at < end) }
+  claim identical(items.filter(keeps), items[first..end])
+
+  last = items.size - 1
+  if last >= 0 {
+    filter_is_a_slice(items[..last], keeps, min(first, last), min(end, last))
+  }
+}
+
+// With this many of each printed, neither list has got ahead of the other.
+spec fn are_in_step(inside: [FalseSync], listed: Int, found: [Finding], shown: Int) -> Bool {
+  0 <= listed <= inside.size
+    and 0 <= shown <= found.size
+    and (if listed > 0 and shown < found.size { inside[listed - 1].start <= found[shown].start() })
+    and if shown > 0 and listed < inside.size { found[shown - 1].start() < inside[listed].start }
+}
+
+// What's printed when a false sync's turn comes.
+spec fn printed_for(
+  rejected: FalseSync,
+  members: [FalseSync],
+  width: Int,
+  capture: Capture,
+  bus: Bus,
+) -> [u8] {
+  if not members.has(rejected) { return false_sync_line(rejected, width, capture, bus) }
+  if rejected.start == members[0].start { folded_line(members, width) } else { [] }
+}
+
+proof fn a_false_sync_adds_its_row(
+  inside: [FalseSync],
+  next: Size,
+  found: [Finding],
+  members: [FalseSync],
+) {
+  require next < inside.size
+  require found.is_empty() or found[found.size - 1].start() < inside[next].start
+  claim with_fold(merged(inside[..next + 1], found), members)
+    == with_fold(merged(inside[..next], found), members)
+      + in_place_of(:false_sync(inside[next]), members)
+}
+
+proof fn a_finding_adds_its_row(
+  inside: [FalseSync],
+  found: [Finding],
+  next: Size,
+  members: [FalseSync],
+) {
+  require next < found.size
+  require inside.is_empty() or inside[inside.size - 1].start <= found[next].start()
+  claim with_fold(merged(inside, found[..next + 1]), members)
+    == with_fold(merged(inside, found[..next]), members) + [Entry.finding(found[next])]
+}
 
 // The rows under a span, as `section` lists them.
 spec fn rows_under(inside: [FalseSync], found: [Finding], is_folding: Bool) -> [Entry] {
