@@ -9,10 +9,10 @@ import system { Stdout }
 import ./bus { Bus }
 import ./capture { Capture, Width }
 import ./damage { Damage }
+import ./finding { Finding, are_apart }
 import ./fit { Repair }
 import ./fold { Fold, foldable }
 import ./frame { Frame, payload_at, payload_start_at }
-import ./repair { Finding, are_apart }
 import ./timeline { FalseSync, Span, Timeline, in_order, tile }
 
 // Displaced frames can be many and can share bits, so whole payloads could dwarf the capture.

@@ -1,9 +1,9 @@
 // What the tool should print for a capture's digits. It shares no code with the real listing: it
 // visits each offset in turn, reads fields from the digits, and writes its own numbers.
 import ./bus { Bus }
+import ./finding { Finding }
 import ./model { model }
 import ./model_repair { model_findings }
-import ./repair { Finding }
 import ./sender { digits, number }
 import ./timeline { FalseSync, Span, Timeline }
 

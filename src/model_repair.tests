@@ -4,9 +4,10 @@ import sim
 import ./bus { Bus }
 import ./capture { from_text }
 import ./damage { Damage, Kind }
+import ./finding { Finding }
 import ./fit { Repair }
 import ./model { model }
-import ./repair { Finding }
+import ./repair
 import ./sender { digits, dropped, flipped, frame_digits, number, packed }
 import ./timeline { resync }
 import ./traffic {

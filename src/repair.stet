@@ -6,105 +6,12 @@ import ./bus { Bus }
 import ./capture { Capture }
 import ./check
 import ./damage { Damage, fields_agree }
+import ./finding { Finding, are_apart, comes_before, is_outcome_at, miss_nothing, tell_what_fits }
 import ./fit { Repair, Site }
 import ./idle
 import ./suspects
 import ./sync { Errors }
 import ./timeline { Span, tile }
-
-// `ambiguous` means that two different frames fit at that offset.
-pub type Finding = repaired(Repair) | ambiguous(start: Size)
-
-pub fn Finding.start(self) -> Size {
-  match self {
-    :repaired(repair) => repair.start
-    :ambiguous(start) => start
-  }
-}
-
-// The offset that the search goes on from.
-pub fn Finding.end(self) -> Int {
-  match self {
-    :repaired(repair) => repair.end
-    :ambiguous(start) => start + 1
-  }
-}
-
-// Each finding ends before the next begins.
-pub spec fn are_apart(findings: [Finding]) -> Bool {
-  (every finding in findings { finding.start() < finding.end() }) and every j in 0..findings.size {
-    every i in 0..j { findings[i].end() <= findings[j].start() }
-  }
-}
-
-spec fn comes_before(a: Damage, b: Damage) -> Bool {
-  if (a.kind is :flipped) == (b.kind is :flipped) { a.at < b.at } else { a.kind is :flipped }
-}
-
-// A repair shows the only frame that fits, by the first damage that explains it.
-pub spec fn Finding.is_right_for(self, site: Site) -> Bool {
-  match self {
-    :repaired(repair) => site.fits(repair.damage)
-      and repair.is_read_from(site)
-      and every other: Damage {
-        if site.fits(other) {
-          repair.shows(site, other) and not comes_before(other, repair.damage)
-        }
-      }
-    :ambiguous(start) => start == site.start and any a: Damage {
-      any b: Damage {
-        site.fits(a) and site.fits(b) and not site.give_one_frame(a, b)
-      }
-    }
-  }
-}
-
-// The finding lies inside the span, which is a gap, and it's right for its offset there.
-pub spec fn Finding.is_right_in(
-  self,
-  span: Span,
-  capture: Capture,
-  bus: Bus,
-  max_errors: Errors,
-) -> Bool {
-  span is :gap(gap_start, gap_end)
-    and gap_start <= @start() < @end() <= gap_end
-    and @is_right_for(Site { capture, bus, max_errors, start: @start(), gap_end })
-}
-
-// The finding accounts for the frame that the damage gives at the site. This doesn't use `end`, so
-// that a search that went on from too far wouldn't excuse itself.
-pub spec fn Finding.answers_for(self, site: Site, damage: Damage) -> Bool {
-  match self {
-    :repaired(repair) => repair.start == site.start and repair.shows(site, damage)
-      or repair.start < site.start < repair.end
-    :ambiguous(start) => start == site.start
-  }
-}
-
-pub spec fn show_every_fit(findings: [Finding], site: Site) -> Bool {
-  every damage: Damage {
-    if site.fits(damage) {
-      any finding in findings { finding.answers_for(site, damage) }
-    }
-  }
-}
-
-// No frame that fits in the span before `end` is passed over.
-pub spec fn miss_nothing(
-  findings: [Finding],
-  span: Span,
-  end: Int,
-  capture: Capture,
-  bus: Bus,
-  max_errors: Errors,
-) -> Bool {
-  if span is :gap(gap_start, gap_end) {
-    every start in gap_start..min(end, gap_end) {
-      show_every_fit(findings, Site { capture, bus, max_errors, start, gap_end })
-    }
-  }
-}
 
 pub fn find(spans: [Span], capture: Capture, bus: Bus, max_errors: Errors) -> List<Finding> {
   proved require tile(spans, capture.size)
@@ -187,27 +94,12 @@ pub fn find(spans: [Span], capture: Capture, bus: Bus, max_errors: Errors) -> Li
   findings
 }
 
-spec fn is_outcome_at(found: Finding?, site: Site) -> Bool {
-  if found is some(finding) {
-    finding.is_right_for(site)
-  } else {
-    every damage: Damage { not site.fits(damage) }
-  }
-}
-
-// The findings say what fits at a site that the search has passed.
-spec fn settle(findings: [Finding], site: Site) -> Bool {
-  show_every_fit(findings, site) and every finding in findings {
-    if finding is :ambiguous(start) and start == site.start { finding.is_right_for(site) }
-  }
-}
-
 // The site has the same bits as the one a period before it, and so the same outcome.
 fn search_again(site: Site, findings: [Finding], effects: [u32]) -> Finding? {
   proved require suspects.are_effects_on(effects, site.bus) and are_apart(findings)
   proved require site.start + idle.reach(site.bus) <= site.gap_end
   proved require idle.repeats(site.capture, site.start, site.start + idle.reach(site.bus))
-  proved require settle(findings, Site { ..site, start: site.start - idle.period })
+  proved require tell_what_fits(findings, Site { ..site, start: site.start - idle.period })
   claim is_outcome_at(result, site)
 
   earlier = site.start - idle.period
