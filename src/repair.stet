@@ -6,7 +6,7 @@ import ./bus { Bus }
 import ./capture { Capture }
 import ./check
 import ./damage { Damage, fields_agree }
-import ./finding { Finding, are_apart, comes_before, is_outcome_at, miss_nothing, tell_what_fits }
+import ./finding { Finding, are_apart, comes_before, is_outcome_at, miss_nothing }
 import ./fit { Repair, Site }
 import ./idle
 import ./suspects
@@ -38,78 +38,64 @@ pub fn find(spans: [Span], capture: Capture, bus: Bus, max_errors: Errors) -> Li
   effects = suspects.effects_on(bus)
   var findings = List<Finding>()
   for index, span in spans {
+    invariant are_apart(findings)
     invariant every finding in findings { index > 0 and finding.end() <= spans[index - 1].end() }
+    invariant every done in spans[..index] {
+      miss_nothing(findings, done, done.end(), capture, bus, max_errors)
+    }
 
-    :gap(gap_start, gap_end) = span else continue
-    var start = gap_start, repeats_end = gap_start
-    loop {
-      invariant gap_start <= start <= gap_end and are_apart(findings)
-      invariant every finding in findings { finding.end() <= start }
-      invariant every done in spans[..index] {
-        miss_nothing(findings, done, done.end(), capture, bus, max_errors)
-      }
-
-      invariant miss_nothing(findings, span, start, capture, bus, max_errors)
-      invariant every finding in findings {
-        if finding.start() >= gap_start { finding.is_right_in(span, capture, bus, max_errors) }
-      }
-
-      invariant if start < repeats_end {
-        start >= gap_start + idle.period and idle.repeats(capture, start, repeats_end)
-      }
-
-      spec from = start
-      start = suspects.next_start(capture, bus.sync_word, max_errors, start, gap_end)
-      prove every skipped in from..start {
-        every damage: Damage {
-          not (Site { capture, bus, max_errors, start: skipped, gap_end }).fits(damage)
-        }
-      } by {
-        nothing_fits_unless_near(Site { capture, bus, max_errors, start: skipped, gap_end })
-      }
-
-      if start == gap_end { break }
-
-      // This goes on from where it last stopped, so a long idle line is only read once.
-      if start >= gap_start + idle.period {
-        repeats_end = idle.end_of_repeats(capture, max(start, repeats_end), gap_end)
-      }
-
-      site = Site { capture, bus, max_errors, start, gap_end }
-      found = if start + idle.reach(bus) <= repeats_end {
-        search_again(site, findings, effects)
-      } else {
-        search(site, effects)
-      }
-
-      if found is some(finding) {
-        start = finding.end()
-        findings.push(finding)
-      } else {
-        start += 1
-      }
+    if span is :gap(gap_start, gap_end) {
+      search_gap(edit findings, gap_start, gap_end, capture, bus, max_errors, effects)
     }
   }
 
   findings
 }
 
-// The site has the same bits as the one a period before it, and so the same outcome.
-fn search_again(site: Site, findings: [Finding], effects: [u32]) -> Finding? {
-  proved require suspects.are_effects_on(effects, site.bus) and are_apart(findings)
-  proved require site.start + idle.reach(site.bus) <= site.gap_end
-  proved require idle.repeats(site.capture, site.start, site.start + idle.reach(site.bus))
-  proved require tell_what_fits(findings, Site { ..site, start: site.start - idle.period })
-  claim is_outcome_at(result, site)
+// Adds one gap's findings to those of the gaps before it.
+inline fn search_gap(
+  edit findings: List<Finding>,
+  gap_start: Size,
+  gap_end: Size,
+  capture: Capture,
+  bus: Bus,
+  max_errors: Errors,
+  effects: [u32],
+) {
+  proved require gap_start <= gap_end and suspects.are_effects_on(effects, bus)
+  proved require are_apart(findings) and every finding in findings { finding.end() <= gap_start }
 
-  earlier = site.start - idle.period
-  proof an_outcome_is_echoed(Site { ..site, start: earlier }, site)
-  last = findings.last_where(finding => finding.start() <= earlier) else return none
-  if last.end() <= earlier { return none }
+  spec gap = Span.gap(gap_start, gap_end)
+  claim are_apart(findings) and every finding in findings { finding.end() <= gap_end }
+  claim are_added_in(gap, old findings, findings, capture, bus, max_errors)
+  claim miss_nothing(findings, gap, gap_end, capture, bus, max_errors)
 
-  // An offset inside a repair wasn't searched. A repair's own is searched again too, which costs
-  // little, since the search then skips a whole frame.
-  if last is :ambiguous(_) { :ambiguous(site.start) } else { search(site, effects) }
+  var shortcut = idle.Shortcut(capture, gap_start, gap_end), start = gap_start
+  loop {
+    invariant gap_start <= start <= gap_end
+    invariant are_apart(findings) and every finding in findings { finding.end() <= start }
+    invariant are_added_in(gap, old findings, findings, capture, bus, max_errors)
+    invariant miss_nothing(findings, gap, start, capture, bus, max_errors)
+
+    spec from = start
+    start = suspects.next_start(capture, bus.sync_word, max_errors, start, gap_end)
+    site = Site { capture, bus, max_errors, start, gap_end }
+    proof nothing_fits_in_the_skip(from, site)
+    if start == gap_end { break }
+
+    found: Finding? = match shortcut.recall(site, findings) {
+      :nothing_fits => none
+      :ambiguous => Finding.ambiguous(start)
+      :unknown => search(site, effects)
+    }
+
+    if found is some(finding) {
+      start = finding.end()
+      findings.push(finding)
+    } else {
+      start += 1
+    }
+  }
 }
 
 fn search(site: Site, effects: [u32]) -> Finding? {

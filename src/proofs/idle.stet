@@ -2,7 +2,7 @@
 part of idle
 
 // The sites have the same bits as far as a frame can reach, and the second's gap has room for them.
-pub spec fn is_echoed(site: Site, echo: Site) -> Bool {
+spec fn is_echoed(site: Site, echo: Site) -> Bool {
   echo.capture == site.capture
     and echo.bus == site.bus
     and echo.max_errors == site.max_errors
@@ -12,13 +12,13 @@ pub spec fn is_echoed(site: Site, echo: Site) -> Bool {
     }
 }
 
-pub spec fn moved(damage: Damage, site: Site, echo: Site) -> Damage {
+spec fn moved(damage: Damage, site: Site, echo: Site) -> Damage {
   require site.fits(damage)
 
   Damage { ..damage, at: damage.at + echo.start - site.start }
 }
 
-pub proof fn a_fit_is_echoed(site: Site, echo: Site, damage: Damage) {
+proof fn a_fit_is_echoed(site: Site, echo: Site, damage: Damage) {
   require is_echoed(site, echo), site.fits(damage)
 
   spec other = moved(damage, site, echo)
@@ -47,4 +47,30 @@ pub proof fn a_fit_is_echoed(site: Site, echo: Site, damage: Damage) {
     check_start,
     distance,
   )
+}
+
+proof fn an_outcome_is_echoed(site: Site, echo: Site) {
+  require is_echoed(site, echo), is_echoed(echo, site)
+  claim if is_outcome_at(none, site) { is_outcome_at(none, echo) } by {
+    prove every damage: Damage { not echo.fits(damage) } by {
+      if echo.fits(damage) { a_fit_is_echoed(echo, site, damage) }
+    }
+  }
+
+  claim if is_outcome_at(Finding.ambiguous(site.start), site) {
+    is_outcome_at(Finding.ambiguous(echo.start), echo)
+  } by {
+    prove every a: Damage {
+      every b: Damage {
+        if site.fits(a) and site.fits(b) and not site.give_one_frame(a, b) {
+          Finding.ambiguous(echo.start).is_right_for(echo)
+        }
+      }
+    } by {
+      if site.fits(a) and site.fits(b) {
+        a_fit_is_echoed(site, echo, a)
+        a_fit_is_echoed(site, echo, b)
+      }
+    }
+  }
 }

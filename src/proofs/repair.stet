@@ -1,10 +1,39 @@
-// Why choosing among the suspects is as good as choosing among all damages.
+// Why trying just the suspects is as good as trying every damage at every offset.
 part of repair
+
+// The findings are the earlier ones, and then some that are right for their offsets in the gap.
+spec fn are_added_in(
+  gap: Span,
+  earlier: [Finding],
+  findings: [Finding],
+  capture: Capture,
+  bus: Bus,
+  max_errors: Errors,
+) -> Bool {
+  earlier.size <= findings.size
+    and (every at, finding in earlier { findings[at] == finding })
+    and every at in earlier.size..findings.size {
+      findings[at].is_right_in(gap, capture, bus, max_errors)
+    }
+}
 
 proof fn nothing_fits_unless_near(site: Site) {
   require not suspects.is_near(site.capture.word(site.start), site.bus.sync_word, site.max_errors)
   claim every damage: Damage { not site.fits(damage) } by {
     if site.fits(damage) { suspects.a_fit_is_near(site, damage) }
+  }
+}
+
+// The search has skipped from `from` to the site.
+proof fn nothing_fits_in_the_skip(from: Size, site: Site) {
+  require every start in from..site.start {
+    not suspects.is_near(site.capture.word(start), site.bus.sync_word, site.max_errors)
+  }
+
+  claim every start in from..site.start {
+    every damage: Damage { not (Site { ..site, start }).fits(damage) }
+  } by {
+    nothing_fits_unless_near(Site { ..site, start })
   }
 }
 
@@ -59,31 +88,5 @@ proof fn a_run_goes_with_its_start(best: Repair?, site: Site, damages: [Damage],
     earlier = Damage { ..damage, at: damage.at - 1 }
     a_drop_moves_back(site, damage, earlier)
     a_run_goes_with_its_start(best, site, damages, earlier)
-  }
-}
-
-proof fn an_outcome_is_echoed(site: Site, echo: Site) {
-  require idle.is_echoed(site, echo), idle.is_echoed(echo, site)
-  claim if is_outcome_at(none, site) { is_outcome_at(none, echo) } by {
-    prove every damage: Damage { not echo.fits(damage) } by {
-      if echo.fits(damage) { idle.a_fit_is_echoed(echo, site, damage) }
-    }
-  }
-
-  claim if is_outcome_at(Finding.ambiguous(site.start), site) {
-    is_outcome_at(Finding.ambiguous(echo.start), echo)
-  } by {
-    prove every a: Damage {
-      every b: Damage {
-        if site.fits(a) and site.fits(b) and not site.give_one_frame(a, b) {
-          Finding.ambiguous(echo.start).is_right_for(echo)
-        }
-      }
-    } by {
-      if site.fits(a) and site.fits(b) {
-        idle.a_fit_is_echoed(site, echo, a)
-        idle.a_fit_is_echoed(site, echo, b)
-      }
-    }
   }
 }
