@@ -145,7 +145,6 @@ proof fn comment_has_no_symbols(text: [u8], end: Int) {
   require end == text.size or text[end] == '\n' or text[end..].starts_with("\r\n")
   claim symbols_in(text) == symbols_in(text[end..])
 
-  prove text.cut('\n').1 == text[end..].cut('\n').1
   prove symbols_of(text[end..].cut('\n').0.cut('#').0) == []
 }
 

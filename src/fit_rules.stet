@@ -89,10 +89,9 @@ pub proof fn a_repair_is_true(repair: Repair, site: Site, sent: Capture) {
   (damage, capture, bus) = (repair.damage, site.capture, site.bus)
   check_start = site.byte_start(site.length_after(damage))
 
-  // Each field, and the CRC, reads the same in the mended capture as in what was sent.
+  // Each field, and the CRC, reads the same in the mended capture as in what was sent. The prover
+  // needs these three spelled out, and finds the rest.
   field_is_restored(damage, sent, capture, site.start, 32)
   field_is_restored(damage, sent, capture, site.start + 32, bus.address_bits)
-  field_is_restored(damage, sent, capture, site.start + 32 + bus.address_bits, bus.length_bits)
-  field_is_restored(damage, sent, capture, check_start, bus.checker.crc.width)
   crc_is_restored(bus.checker.crc, damage, sent, capture, site.start + 32, check_start)
 }

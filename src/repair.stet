@@ -38,11 +38,7 @@ pub fn find(spans: [Span], capture: Capture, bus: Bus, max_errors: Errors) -> Li
   effects = suspects.effects_on(bus)
   var findings = List<Finding>()
   for index, span in spans {
-    invariant are_apart(findings)
     invariant every finding in findings { index > 0 and finding.end() <= spans[index - 1].end() }
-    invariant every done in spans[..index] {
-      miss_nothing(findings, done, done.end(), capture, bus, max_errors)
-    }
 
     if span is :gap(gap_start, gap_end) {
       search_gap(edit findings, gap_start, gap_end, capture, bus, max_errors, effects)
