@@ -11,16 +11,16 @@ None.
 3. No sync match that a bit-by-bit scan would find goes missing, and none is made up: each is a
    frame, or a false sync with a true reason. An intact frame is only ever rejected for starting
    inside another that verifies.
-4. The listing shows each frame, gap, repair and ambiguous offset once, and `--fold` never changes or
-   reorders those rows. Each false sync has its own row or is counted in exactly one folded row, whose
-   numbers are true of the false syncs that it stands for. The totals agree with the rows.
+4. The listing shows each frame, gap, repair and ambiguous offset once, and `--fold` never changes
+   or reorders those rows. Each false sync has its own row or is counted in exactly one folded row,
+   whose numbers are true of the false syncs that it stands for. The totals agree with the rows.
 5. Every repair is true to the capture: undoing the one damage that it names gives a frame that
    verifies and says just what the row says. It lies inside one gap, and overlaps no other repair.
 6. Wherever a frame fits, `--repair` gives me a repair showing it or an ambiguous row at its offset,
-   unless it starts inside an earlier repair. Those rows and a last line are all that it adds, and it
-   changes nothing else.
+   unless it starts inside an earlier repair. Those rows and a last line are all that it adds, and
+   it changes nothing else.
 7. A raw capture is scanned with every one of its bytes unchanged. Adding a byte-order mark to a bus
-   file or a text capture that had none makes no difference to what I get.
+   file or a text capture that had none makes no difference to what I get with `--text`.
 8. Finding the frames, and any repairs, takes time in proportion to my capture's size, however it's
    damaged.
 
