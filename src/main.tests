@@ -67,3 +67,17 @@ test "the demo's repairs" with scenarios {
       == CommandResult { stdout: expected }
   })
 }
+
+const readme: [u8] = embed "../README.md"
+
+test "README.md's examples run as shown" with scenarios {
+  page = readme.utf8_lossy()
+  commands = page.lines().filter_map(line => line.strip_prefix("    tmp/resync "))
+  expect commands.size == 3 and readme.contains(demo_bus_file)
+  with_tool(() => {
+    for command in commands {
+      listing = run_command(command.replace("examples/", "")).stdout
+      expect page.contains("{command}\n\n```text\n{listing}```\n")
+    }
+  })
+}
